@@ -1,0 +1,18 @@
+// The colors of the wool.
+
+// `code` is the color's number on a terminal that has 256 of them.
+pub table Dye | code: u8 {
+  sky         | 117
+  pale_sky    | 153
+  sun         | 220
+  hill        | 29
+  grass       | 71
+  dark_grass  | 28
+  fleece      | 231
+  curl        | 252
+  soot        | 16
+  poppy       | 203
+  wood        | 94
+  rust        | 167
+  dark_rust   | 88
+}
