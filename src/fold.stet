@@ -99,7 +99,15 @@ pub fn fold(strand: [Dye], setting: Setting, row_count: Size) -> List<Row> {
 // The color of a stitch, counted from the left, or none if there's no yarn there. A ribbed stitch
 // shows its first unit, and has the second tucked behind it.
 pub fn Row.stitch(self, column: Int) -> Dye? {
+  claim result == color_at(self, column)
+
   if not (0 <= column < @width) { return none }
   along = if @runs_leftward { @width - 1 - column } else { column }
   @yarn.get(if @is_ribbed { 2 * along } else { along })
+}
+
+pub spec fn color_at(row: Row, column: Int) -> Dye? {
+  stitches_before = if row.runs_leftward { row.width - 1 - column } else { column }
+  unit = if row.is_ribbed { 2 * stitches_before } else { stitches_before }
+  if 0 <= column < row.width and unit < row.yarn.size { row.yarn[unit] } else { none }
 }
