@@ -1,0 +1,68 @@
+// A strand, the pieces that are hidden in it, and which of them have been pinned.
+import ./dye { Dye }
+import ./fold { Setting, Shape }
+import ./knitting { Picture, has_shape, shows }
+import ./pattern { Part }
+
+pub data Piece {
+  part: Part,
+  picture: Picture,
+  knitted_as: Setting,
+  end: Size,  // just past its last unit on the strand
+  is_pinned: Bool = false,
+}
+
+pub type Puzzle { pub readonly strand: List<Dye> = [], pub readonly pieces: List<Piece> = [] }
+  // Every piece has a setting that restores it exactly.
+  claim every piece in @pieces { shows(@strand, piece.knitted_as, piece.picture) }
+
+pub fn Puzzle.new() -> Puzzle { Puzzle {} }
+
+// Adds yarn that belongs to no piece.
+pub fn Puzzle.add_scrap(edit self, scrap: [Dye]) { @strand.extend(scrap) }
+
+pub fn Puzzle.add_piece(edit self, part: Part, shape: Shape, take picture: Picture) {
+  proved require has_shape(picture, shape)
+
+  knitted_as = Setting { start: @strand.size, shape }
+  knitting.unravel(edit @strand, shape, picture)
+  @pieces.push(Piece { part, picture, knitted_as, end: @strand.size })
+}
+
+// The numbers are positions in `pieces`.
+pub type PinResult = pinned(Size) | already_pinned(Size) | no_match
+
+// Pins the piece that this folding shows. Only the picture counts, and not how it was knitted.
+pub fn Puzzle.pin(edit self, setting: Setting) -> PinResult {
+  claim (result is :pinned(_)) == any piece in old @pieces {
+    not piece.is_pinned and shows(@strand, setting, piece.picture)
+  }
+
+  claim if result is :pinned(found) {
+    found < @pieces.size
+      and shows(@strand, setting, @pieces[found].picture)
+      and not (old @pieces)[found].is_pinned
+  }
+
+  // Nothing changes but that one pin, so no progress is ever lost.
+  claim @strand == old @strand and @pieces.size == old @pieces.size
+  claim every index, before in old @pieces {
+    @pieces[index] == Piece { ..before, is_pinned: before.is_pinned or result == :pinned(index) }
+  }
+
+  found = @pieces.find_where(piece => not piece.is_pinned and @is_restored(piece, setting)) else {
+    repeated = @pieces.find_where(piece => @is_restored(piece, setting)) else return :no_match
+    return :already_pinned(repeated)
+  }
+
+  @pieces[found].is_pinned = true
+  :pinned(found)
+}
+
+fn Puzzle.is_restored(self, piece: Piece, setting: Setting) -> Bool {
+  knitting.restores(@strand, setting, piece.picture)
+}
+
+pub fn Puzzle.pinned_count(self) -> Int { @pieces.count(piece => piece.is_pinned) }
+
+pub fn Puzzle.is_solved(self) -> Bool { @pieces.all(piece => piece.is_pinned) }
