@@ -15,4 +15,5 @@ pub table Dye | code: u8 {
   wood        | 94
   rust        | 167
   dark_rust   | 88
+  peach       | 216
 }

@@ -1,0 +1,83 @@
+// Knits a sweater from a seed, paints it and unravels it, and lays out what has been pinned again.
+import random { Rng }
+import ./dye { Dye }
+import ./grid { Grid }
+import ./knitting { Picture, has_shape }
+import ./painting { Painting }
+import ./pattern { Part, Pattern, Side, sweater_height, sweater_width }
+import ./puzzle { Puzzle }
+
+// Three stripes read differently backward, so ribs line up only where the rows really turn. Two
+// would line up at almost any width, and mislead the meter.
+const rib_stripes: [Dye; 3] = [:rust, :dark_rust, :peach]
+
+pub data Sweater { pattern: Pattern, puzzle: Puzzle }
+
+// The sweater as it was before it was unraveled.
+type Original { pattern: Pattern, front: Painting, back: Painting }
+
+fn Original.new(edit rng: Rng) -> Original {
+  Original {
+    pattern: Pattern.new(edit rng),
+    front: painting.paint(edit rng, :front),
+    back: painting.paint(edit rng, :back),
+  }
+}
+
+fn Original.picture(self, part: Part) -> Picture {
+  claim has_shape(result, @pattern.cut(part).shape)
+
+  cut = @pattern.cut(part)
+  List.filled_by(cut.rows, row => List.filled_by(cut.shape.stitches_in(row), column => {
+    if row < cut.shape.ribbing { return rib_stripes[column % rib_stripes.size] }
+    spot = @pattern.spot(part, row, column)
+    if spot.side is :front { @front.at(spot.x, spot.y) } else { @back.at(spot.x, spot.y) }
+  }))
+}
+
+pub fn unraveled(seed: u32) -> Sweater {
+  var rng = random.new(seed)
+  original = Original.new(edit rng)
+
+  // A yoke comes first, since it has no ribbing or taper, and so is the easiest to learn on.
+  var others = Part.all.filter(part => part is not :front_yoke)
+  rng.shuffle(edit others)
+
+  var puzzle = Puzzle.new()
+  for part in [Part.front_yoke] + others {
+    length = if part is :front_yoke { rng.between(20, 80) } else { rng.between(150, 450) }
+    puzzle.add_scrap(scrap(edit rng, original.front, length))
+    puzzle.add_piece(part, original.pattern.cut(part).shape, original.picture(part))
+  }
+
+  puzzle.add_scrap(scrap(edit rng, original.front, 150))
+  Sweater { pattern: original.pattern, puzzle }
+}
+
+// The yarn that sewed up the seams has the painting's colors in no order, so that a piece doesn't
+// stand out from it until it's folded.
+fn scrap(edit rng: Rng, source: Painting, length: Int) -> List<Dye> {
+  List.filled_by(length, _ => source.at(rng.below(source.width), rng.below(source.height)))
+}
+
+// What's at one place on the table.
+pub type Patch = bare | missing(Part) | stitch(Dye)
+
+pub fn Sweater.lay_out(self, side: Side) -> Grid<Patch> {
+  var patches = grid.filled(sweater_width, sweater_height, Patch.bare)
+  for piece in @puzzle.pieces {
+    for row, stitches in piece.picture {
+      for column, dye in stitches {
+        spot = @pattern.spot(piece.part, row, column)
+        if spot.side != side { continue }
+        patches.put(
+          spot.x,
+          spot.y,
+          if piece.is_pinned { :stitch(dye) } else { :missing(piece.part) },
+        )
+      }
+    }
+  }
+
+  patches
+}

@@ -1,0 +1,70 @@
+import ./fold { Setting, Shape }
+import ./meter
+
+test "a seed always gives the same strand, and another seed a different one" {
+  expect unraveled(1).puzzle == unraveled(1).puzzle
+  expect unraveled(1).puzzle.strand != unraveled(2).puzzle.strand
+}
+
+test "pinning every piece rebuilds the painting, with no sheep cut off" (seed: u32, side: Side) {
+  var sweater = unraveled(seed), rng = random.new(seed)
+  original = Original.new(edit rng)
+  expect Part.all.all(part => sweater.puzzle.pieces.count(piece => piece.part == part) == 1)
+  for index, piece in copy sweater.puzzle.pieces {
+    expect sweater.puzzle.pin(piece.knitted_as) == :pinned(index)
+  }
+
+  patches = sweater.lay_out(side)
+  for y in 0..sweater_height {
+    for x in 0..sweater_width {
+      painted = if side is :front { original.front.at(x, y) } else { original.back.at(x, y) }
+      is_sheep = painted is :fleece | :curl | :soot
+      match patches.at(x, y) {
+        :stitch(dye) => expect dye == painted or (rib_stripes.has(dye) and not is_sheep)
+        :bare => expect not is_sheep
+        :missing(part) => panic("the {part.title} is missing")
+      }
+    }
+  }
+}
+
+test "only a pinned piece shows on the sweater" {
+  var sweater = unraveled(1)
+  expect sweater.lay_out(:front).at(39, 10) == :missing(:front_yoke)
+  _ = sweater.puzzle.pin(sweater.puzzle.pieces[0].knitted_as)
+  expect sweater.lay_out(:front).at(39, 10) is :stitch(_)
+  expect sweater.lay_out(:front).at(39, 30) == :missing(:front_body)
+  expect sweater.lay_out(:back).at(39, 10) == :missing(:back_yoke)
+}
+
+// The settings that are one key press away.
+fn neighbors(setting: Setting) -> List<Setting> {
+  shape = setting.shape
+  [-1, 1].flat_map(step => {
+    var found: List<Setting> = [
+      Setting { ..setting, start: setting.start + step },
+      Setting { ..setting, shape: Shape { ..shape, width: shape.width + step } },
+    ]
+    if fold.Ribbing.of(shape.ribbing + step) is some(ribbing) {
+      found.push(Setting { ..setting, shape: Shape { ..shape, ribbing } })
+    }
+
+    if fold.Taper.of(shape.taper + step) is some(taper) {
+      found.push(Setting { ..setting, shape: Shape { ..shape, taper } })
+    }
+
+    found
+  })
+}
+
+test "a piece's rows agree better than at any wrong setting next to its own" (seed: u32) {
+  puzzle = unraveled(seed).puzzle
+  for piece in puzzle.pieces {
+    right = meter.overall(fold.fold(puzzle.strand, piece.knitted_as, piece.picture.size))
+    for setting in neighbors(piece.knitted_as) {
+      if knitting.restores(puzzle.strand, setting, piece.picture) { continue }
+      wrong = meter.overall(fold.fold(puzzle.strand, setting, piece.picture.size))
+      expect wrong.matching * right.compared < right.matching * wrong.compared
+    }
+  }
+}
