@@ -15,6 +15,7 @@ pub data Piece {
 pub type Puzzle { pub readonly strand: List<Dye> = [], pub readonly pieces: List<Piece> = [] }
   // Every piece has a setting that restores it exactly.
   claim every piece in @pieces { shows(@strand, piece.knitted_as, piece.picture) }
+  claim every piece in @pieces { piece.end <= @strand.size }
 
 pub fn Puzzle.new() -> Puzzle { Puzzle {} }
 

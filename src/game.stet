@@ -1,0 +1,93 @@
+// The player's folding of the strand, and the moves that change it. There's no screen here.
+import ./fold { Row, Setting, Shape, max_ribbing, max_taper, max_width, min_width }
+import ./knitting { shows }
+import ./puzzle { PinResult }
+import ./sweater { Sweater }
+
+const first_width = 24
+
+pub type Game {
+  pub readonly sweater: Sweater,
+  pub readonly setting: Setting = Setting { start: 0, shape: Shape { width: first_width } },
+  // Starting one row later mirrors a folding. The screen mirrors it back while this is set, so that
+  // the picture holds still as it scrolls.
+  pub readonly is_turned: Bool = false,
+}
+  claim @setting.start <= @sweater.puzzle.strand.size
+
+pub fn Game.new(seed: u32) -> Game { Game { sweater: sweater.unraveled(seed) } }
+
+pub type Move =
+  | slide(units: i8)
+  | scroll(rows: i8)
+  | to_first
+  | to_last
+  | widen(stitches: i8)
+  | rib(rows: i8)
+  | taper(rows: i8)
+  | straighten
+
+// Each dial stops at its ends.
+pub fn Game.apply(edit self, move: Move) {
+  // Folding never changes the strand, or what has been pinned.
+  claim @sweater == old @sweater
+
+  Shape { width, ribbing, taper } = @setting.shape
+  match move {
+    :slide(units) => @setting.start = (@setting.start + units).clamp(0, @length())
+    :scroll(rows) => @scroll(rows)
+    :to_first => @setting.start = 0
+    :to_last => @setting.start = max(@length() - width, 0)
+    :widen(step) => @setting.shape.width = (width + step).clamp(min_width, max_width)
+    :rib(step) => @setting.shape.ribbing = (ribbing + step).clamp(0, max_ribbing)
+    :taper(step) => @setting.shape.taper = (taper + step).clamp(0, max_taper)
+    :straighten => @setting.shape = Shape { width }
+  }
+}
+
+pub fn Game.length(self) -> Size { @sweater.puzzle.strand.size }
+
+// Moves by whole rows even at the strand's ends, so that a picture in focus stays in focus.
+fn Game.scroll(edit self, rows: Int) {
+  shape = @setting.shape
+  row_units = shape.units_in(0)
+  units =
+    row_units * rows.clamp(-(@setting.start / row_units), (@length() - @setting.start) / row_units)
+  @setting.start += units
+  if units / shape.width % 2 != 0 { @is_turned = not @is_turned }
+}
+
+// After a pin, the folding moves on past that piece, ready to look for the next.
+pub fn Game.pin(edit self) -> PinResult {
+  spec before = (old @sweater).puzzle
+  claim (result is :pinned(_)) == any piece in before.pieces {
+    not piece.is_pinned and shows(before.strand, old @setting, piece.picture)
+  }
+
+  claim if result is not :pinned(_) { self == old self }
+
+  outcome = @sweater.puzzle.pin(@setting)
+  if outcome is :pinned(index) {
+    start = @sweater.puzzle.pieces[index].end
+    @setting = Setting { start, shape: Shape { width: @setting.shape.width } }
+  }
+
+  outcome
+}
+
+pub fn Game.rows(self, count: Size) -> List<Row> {
+  fold.fold(@sweater.puzzle.strand, @setting, count)
+}
+
+// Up to `count` plain rows that end at the start, bottom first. Without them, a player couldn't see
+// that a piece's first rows had been left out.
+pub fn Game.rows_before(self, count: Size) -> List<Row> {
+  width = @setting.shape.width
+  available = min(count, @setting.start / width)
+  earlier = Setting { start: @setting.start - available * width, shape: Shape { width } }
+  var rows = fold.fold(@sweater.puzzle.strand, earlier, available)
+
+  // The last of them has to lead into row 0, which runs rightward.
+  for index, edit row in rows { row.runs_leftward = (available - index) % 2 == 1 }
+  rows
+}

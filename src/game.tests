@@ -1,0 +1,52 @@
+import ./swatches { letters }
+
+fn after(moves: [Move]) -> Game {
+  var game = Game.new(1)
+  for move in moves { game.apply(move) }
+  game
+}
+
+// A row's letters as the screen shows them.
+fn seen(game: Game, row: Row) -> List<u8> {
+  if game.is_turned { letters(row).bytes.reversed() } else { letters(row).into_bytes() }
+}
+
+test "the dials stop at their ends" {
+  expect after([:slide(-1), :widen(-99), :rib(-1), :taper(-1)]).setting
+    == Setting { start: 0, shape: Shape { width: 4 } }
+  expect after([:widen(99), :rib(99), :taper(99)]).setting.shape
+    == Shape { width: 36, ribbing: 8, taper: 8 }
+  expect after([:to_last, :slide(99)]).setting.start == Game.new(1).length()
+}
+
+test "straightening keeps the start and the width" {
+  expect after([:slide(5), :rib(2), :taper(3), :straighten]).setting == after([:slide(5)]).setting
+}
+
+test "scrolling moves by whole rows, of twice the yarn in ribbing" {
+  expect after([:slide(5), :scroll(3)]).setting.start == 5 + 3 * 24
+  expect after([:slide(5), :scroll(3), :scroll(-10)]).setting.start == 5
+  expect after([:rib(1), :scroll(1)]).setting.start == 48
+}
+
+test "the picture holds still as it scrolls, above the start and below it" {
+  rows = each(1..=4)
+  first = after([])
+  later = after([:scroll(i8(rows))])
+  expect (later.rows_before(4) + later.rows(6 - rows)).map(row => seen(later, row))
+    == first.rows(6).map(row => seen(first, row))
+}
+
+test "a pin moves on to the end of its piece" {
+  var game = Game.new(1)
+  piece = game.sweater.puzzle.pieces[each(0..7)]
+  game.setting = piece.knitted_as
+  expect game.pin() is :pinned(_)
+  expect game.setting
+    == Setting { start: piece.end, shape: Shape { width: piece.knitted_as.shape.width } }
+}
+
+test "the strand can be folded after any moves" (moves: List<Move>) {
+  game = after(moves)
+  expect game.rows(30).size == 30 and game.rows_before(4).size <= 4
+}
