@@ -1,0 +1,27 @@
+// A player who knows the answers.
+import ./fold { Setting }
+
+pub const up = "\x1b[A"
+pub const down = "\x1b[B"
+pub const right = "\x1b[C"
+pub const left = "\x1b[D"
+pub const home = "\x1b[H"
+pub const end = "\x1b[F"
+pub const page_up = "\x1b[5~"
+pub const page_down = "\x1b[6~"
+
+// The keys that lead to a setting from any other.
+pub fn keys_for(setting: Setting) -> Text {
+  shape = setting.shape
+  rows = setting.start / shape.width
+  [
+    "0{home}",
+    "+".repeat(fold.max_width),
+    "-".repeat(fold.max_width - shape.width),
+    page_up.repeat(rows / 10),
+    up.repeat(rows % 10),
+    right.repeat(setting.start % shape.width),
+    "r".repeat(shape.ribbing),
+    "t".repeat(shape.taper),
+  ].join("")
+}

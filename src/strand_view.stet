@@ -1,0 +1,127 @@
+// The screen on which the player folds the strand.
+import extra/term_ui as ui
+import extra/tui { Frame, Style }
+import ./fold { Row, max_width }
+import ./game { Game }
+import ./grid
+import ./meter
+import ./pixels { Pixels, backdrop }
+
+const rows_below_start = 4
+const metered_rows = 14
+
+// Room for the tallest piece.
+const rows_above_start = 24
+
+// The widest folding, a gap, and the two pixels of a row's agreement lamp.
+const folding_width = max_width + 3
+const side_width = 39
+const gap = 2
+
+const muted = Style { dim: true }
+
+pub fn show(game: Game) {
+  ui.canvas(height: :fixed(1), (edit frame) => draw_map(edit frame, game))
+  ui.canvas(height: :fixed(2), (edit frame) => draw_strand(edit frame, game))
+  ui.with_size((columns, lines) => ui.row(height: :fill, gap: gap, () => {
+    zoom_across = (columns - gap - side_width) / folding_width
+    zoom_down = 2 * (lines - 1) / (rows_above_start + rows_below_start)
+    zoom = max(min(zoom_across, zoom_down), 1)
+    ui.canvas(:fixed(folding_width * zoom), (edit frame) => draw_folding(edit frame, game, zoom))
+    ui.column(width: :fixed(side_width), () => {
+      dials(game)
+      hint_meter(game.rows(metered_rows))
+    })
+  }))
+}
+
+// The whole strand squeezed onto one line, with its pinned stretches and the player's place.
+fn draw_map(edit frame: Frame, game: Game) {
+  last = frame.columns - 1
+  frame.put(0, 0, "─".repeat(frame.columns), muted)
+  for piece in game.sweater.puzzle.pieces {
+    if not piece.is_pinned { continue }
+    from = piece.knitted_as.start * last / game.length()
+    to = piece.end * last / game.length()
+    frame.put(from, 0, "━".repeat(to - from + 1), Style { color: :green })
+  }
+
+  frame.put(game.setting.start * last / game.length(), 0, "◆", Style { color: :yellow })
+}
+
+// The strand around the start, pulled straight.
+fn draw_strand(edit frame: Frame, game: Game) {
+  marker = max_width / 2
+  for column in 0..frame.columns {
+    dye = game.sweater.puzzle.strand.get(game.setting.start + column - marker) else continue
+    frame.put(column, 0, "▄", Style { color: :numbered(dye.code) })
+  }
+
+  frame.put(marker, 1, "▲", Style { color: :yellow })
+}
+
+fn draw_folding(edit frame: Frame, game: Game, zoom: Int) {
+  start_line = max(frame.rows - 1 - rows_below_start * zoom / 2, 0)
+  pairs_above = start_line / zoom
+  above = row_pixels(game.rows(2 * pairs_above), 2 * pairs_above, game.is_turned)
+  below = row_pixels(game.rows_before(rows_below_start), rows_below_start, game.is_turned)
+  pixels.draw(edit frame, above, 0, start_line - pairs_above * zoom, zoom)
+  frame.put(0, start_line, "╌".repeat(max_width * zoom), Style { color: :yellow })
+  frame.put(2, start_line, " first row ▲ ", Style { color: :yellow })
+  pixels.draw(edit frame, below, 0, start_line + 1, zoom)
+}
+
+// The last row is at the top. Beside each is a lamp for its agreement with the row below.
+fn row_pixels(rows: [Row], height: Size, is_turned: Bool) -> Pixels {
+  var picture = grid.filled(folding_width, height, backdrop)
+  for index, row in rows {
+    y = rows.size - 1 - index
+    left = (max_width - row.width).floor_div(2)
+    for x in 0..max_width {
+      dye = row.stitch(if is_turned { row.width - 1 - (x - left) } else { x - left }) else continue
+      picture.put(x, y, dye.code)
+    }
+
+    if index > 0 and meter.agreement(rows[index - 1], row).percent() is some(percent) {
+      for x in max_width + 1..folding_width { picture.put(x, y, lamp_color(percent)) }
+    }
+  }
+
+  picture
+}
+
+// From gray to bright gold.
+table lamp_color(percent: Int) -> u8 {
+  0..=39  => 238
+  40..=49 => 58
+  50..=59 => 136
+  60..=69 => 178
+  else    => 226
+}
+
+fn dials(game: Game) {
+  shape = game.setting.shape
+  dial("Start", "{game.setting.start.with_commas()} of {game.length().with_commas()}", "← → ↑ ↓")
+  dial("Width", "{shape.width} stitches", "- +")
+  dial("Ribbing", if shape.ribbing == 0 { "none" } else { row_count(shape.ribbing) }, "R r")
+  dial("Taper", if shape.taper == 0 { "none" } else { "every {row_count(shape.taper)}" }, "T t")
+}
+
+fn row_count(rows: Int) -> Text { rows.with_noun("row", "rows") }
+
+fn dial(name: Str, value: Str, keys: Str) {
+  ui.row(() => {
+    ui.label(name, width: :fixed(9))
+    ui.label(value, style: Style { bold: true }, width: :fill)
+    ui.label(keys, style: muted)
+  })
+}
+
+fn hint_meter(rows: [Row]) {
+  ui.row(() => {
+    ui.label("Hint", width: :fixed(9))
+    percent = meter.overall(rows).percent() else return ui.label("no rows to compare", style: muted)
+    ui.label("{percent}%", style: Style { bold: true }, width: :fixed(5))
+    ui.progress_bar(percent, 100, style: Style { color: :yellow })
+  })
+}
