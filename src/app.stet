@@ -1,7 +1,16 @@
 // The state of the interface around a game.
 import ./game { Game }
+import ./pattern { Part, Side }
 
-pub data App { seed: u32, game: Game, notice: Text = "" }
+pub type Screen = strand | sweater
+
+pub data App {
+  seed: u32,
+  game: Game,
+  screen: Screen = :strand,
+  side: Side = :front,  // the side of the sweater that faces up
+  notice: Text = "",
+}
 
 pub fn App.new(seed: u32) -> App { App { seed, game: Game.new(seed) } }
 
@@ -10,12 +19,30 @@ pub fn App.apply(edit self, move: game.Move) {
   @game.apply(move)
 }
 
+pub fn App.go_to(edit self, screen: Screen) {
+  @notice.clear()
+  @screen = screen
+}
+
+pub fn App.turn_over(edit self) {
+  @side = if @side is :front { :back } else { :front }
+}
+
 pub fn App.pin(edit self) {
-  @notice = match @game.pin() {
-    :pinned(index) => "That's the {@title(index)}!"
-    :already_pinned(index) => "That's the {@title(index)}, which you've already pinned."
-    :no_match => "No piece looks like that. Is it sharp, with its bottom edge on the first row?"
+  match @game.pin() {
+    :pinned(index) => @show_off(@part(index))
+    :already_pinned(index) => @notice = "You've already pinned the {@part(index).title}."
+    :no_match =>
+      @notice = "No piece looks like that. Is it sharp, with its bottom edge on the first row?"
   }
 }
 
-fn App.title(self, piece: Size) -> Text { @game.sweater.puzzle.pieces[piece].part.title }
+fn App.part(self, piece: Size) -> Part { @game.sweater.puzzle.pieces[piece].part }
+
+// Shows a piece that has just been pinned, in its place on the sweater.
+fn App.show_off(edit self, part: Part) {
+  @screen = :sweater
+  @side = @game.sweater.pattern.spot(part, 0, 0).side
+  @notice = "That's the {part.title}!"
+  if @game.sweater.puzzle.is_solved() { @notice += " The sweater is whole, and the flock is home." }
+}

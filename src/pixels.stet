@@ -20,3 +20,10 @@ pub fn draw(edit frame: Frame, pixels: Pixels, left: Int, top: Int, zoom: Int = 
     }
   }
 }
+
+pub fn clear(edit frame: Frame) {
+  blank = " ".repeat(frame.columns)
+  for line in 0..frame.rows {
+    frame.put(0, line, blank, Style { background: :numbered(backdrop) })
+  }
+}

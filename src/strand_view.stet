@@ -5,7 +5,9 @@ import ./fold { Row, max_width }
 import ./game { Game }
 import ./grid
 import ./meter
+import ./pattern { Side }
 import ./pixels { Pixels, backdrop }
+import ./sweater_view
 
 const rows_below_start = 4
 const metered_rows = 14
@@ -15,22 +17,26 @@ const rows_above_start = 24
 
 // The widest folding, a gap, and the two pixels of a row's agreement lamp.
 const folding_width = max_width + 3
-const side_width = 39
+const panel_width = 39
 const gap = 2
 
 const muted = Style { dim: true }
 
-pub fn show(game: Game) {
+pub fn show(game: Game, side: Side) {
   ui.canvas(height: :fixed(1), (edit frame) => draw_map(edit frame, game))
   ui.canvas(height: :fixed(2), (edit frame) => draw_strand(edit frame, game))
   ui.with_size((columns, lines) => ui.row(height: :fill, gap: gap, () => {
-    zoom_across = (columns - gap - side_width) / folding_width
+    zoom_across = (columns - gap - panel_width) / folding_width
     zoom_down = 2 * (lines - 1) / (rows_above_start + rows_below_start)
     zoom = max(min(zoom_across, zoom_down), 1)
     ui.canvas(:fixed(folding_width * zoom), (edit frame) => draw_folding(edit frame, game, zoom))
-    ui.column(width: :fixed(side_width), () => {
-      dials(game)
-      hint_meter(game.rows(metered_rows))
+    ui.column(width: :fill, gap: 1, () => {
+      ui.column(width: :fixed(panel_width), () => {
+        dials(game)
+        hint_meter(game.rows(metered_rows))
+      })
+
+      sweater_view.show(game.sweater, side)
     })
   }))
 }

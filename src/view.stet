@@ -4,6 +4,7 @@ import extra/tui { Key, Style }
 import ./app { App }
 import ./game { Move }
 import ./strand_view
+import ./sweater_view
 
 const moves: List<(Key, Move)> = [
   (:left, :slide(-1)),
@@ -27,7 +28,12 @@ const moves: List<(Key, Move)> = [
 // This runs again after every key or timer, so it changes the state only inside a handler.
 pub fn show(edit app: App) {
   title_line(app)
-  strand_screen(edit app)
+  match app.screen {
+    :strand => strand_screen(edit app)
+    :sweater => sweater_screen(edit app)
+  }
+
+  if ui.is_pressed(:char(' '), help: "turn it over") { app.turn_over() }
   if ui.is_pressed(:char('q'), help: "quit") { ui.quit() }
   ui.label(app.notice, style: Style { color: :yellow })
   ui.key_help()
@@ -43,10 +49,21 @@ fn title_line(app: App) {
 }
 
 fn strand_screen(edit app: App) {
-  strand_view.show(app.game)
+  strand_view.show(app.game, app.side)
   for (key, move) in moves {
     if ui.is_pressed(key) { app.apply(move) }
   }
 
   if ui.is_pressed(:enter, help: "pin") { app.pin() }
+  if ui.is_pressed(:tab, help: "see the sweater") { app.go_to(:sweater) }
+}
+
+fn sweater_screen(edit app: App) {
+  ui.label("The {app.side.name}", align: :center)
+  sweater_view.show(app.game.sweater, app.side)
+  if ui.is_pressed(:tab, help: "back to the strand")
+      or ui.is_pressed(:enter)
+      or ui.is_pressed(:escape) {
+    app.go_to(:strand)
+  }
 }

@@ -1,4 +1,5 @@
 // A Session runs the view with no terminal.
+import ./app { Screen }
 import ./player { down, end, keys_for, left, page_down, page_up, right, up }
 
 fn render(edit session: ui.Session, edit app: App) -> tui.Frame {
@@ -45,7 +46,29 @@ test "each piece can be reached and pinned with the keys" {
   expect screen_after(keys_to_pin(each(0..7))).contains("1 of 7 pinned")
 }
 
-test "a screen of any size can be drawn" (columns: u8, rows: u8) {
-  var app = started(), session = ui.Session.new((Int(columns), Int(rows)))
+test "a pin shows its side of the sweater, which can be turned over" {
+  var app = started()
+  back_yoke = app.game.sweater.puzzle.pieces.find_where(piece => piece.part is :back_yoke)
+  screen = press(edit app, keys_to_pin(back_yoke else panic("there's no back yoke")))
+  expect screen.contains("That's the back yoke!") and screen.contains("The back")
+  expect press(edit app, " ").contains("The front")
+  expect press(edit app, "\t").contains("Width")
+}
+
+test "a piece counts only once" {
+  screen = screen_after(keys_to_pin(0) + "\t" + keys_to_pin(0))
+  expect screen.contains("already pinned the front yoke") and screen.contains("1 of 7 pinned")
+}
+
+test "the last pin, and no earlier one, brings the flock home" {
+  var app = started()
+  for piece in reverse 0..7 {
+    expect press(edit app, keys_to_pin(piece)).contains("the flock is home") == (piece == 0)
+    _ = press(edit app, "\t")
+  }
+}
+
+test "a screen of any size can be drawn" (columns: u8, rows: u8, screen: Screen) {
+  var app = App { ..started(), screen }, session = ui.Session.new((Int(columns), Int(rows)))
   _ = render(edit session, edit app)
 }
