@@ -5,9 +5,9 @@ pub table Dye | code: u8 {
   sky         | 117
   pale_sky    | 153
   sun         | 220
-  hill        | 29
-  grass       | 71
-  dark_grass  | 28
+  hill        | 65
+  grass       | 107
+  dark_grass  | 64
   fleece      | 231
   curl        | 252
   soot        | 16

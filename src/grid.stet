@@ -18,3 +18,7 @@ pub fn Grid.at(self, x: Int, y: Int) -> read T {
 pub fn Grid.put(edit self, x: Int, y: Int, take value: T) {
   if @has(x, y) { @cells[y * @width + x] = value }
 }
+
+pub fn Grid.mirror(edit self) {
+  for y in 0..@height { @cells[y * @width..(y + 1) * @width].reverse() }
+}

@@ -92,6 +92,9 @@ pub fn paint(edit rng: Rng, side: Side) -> Painting {
   }
 
   paint_flock(edit painting, edit rng)
+
+  // The back is mirrored, so that its sheep don't stand where the front's do.
+  if side is :back { painting.mirror() }
   painting
 }
 

@@ -9,8 +9,8 @@ pub const sweater_height = 40
 const collar_rows = 4
 const sleeve_rows = 23
 
-// A sleeve slopes down by one stitch in this many rows.
-const sleeve_slope = 4
+// How many stitches lower the top of a cuff lies than the shoulder.
+const sleeve_droop = 4
 
 pub table Part | title: Str {
   front_yoke   | "front yoke"
@@ -102,15 +102,19 @@ pub fn Pattern.spot(self, part: Part, row: Size, column: Size) -> Spot {
     :left_sleeve | :right_sleeve => {
       // The wearer's left is on the left only from behind.
       points_left = (part is :left_sleeve) == (tube_side is :back)
-      depth = if column < half { half - 1 - column } else { column - half }
+
+      // It steps down only where it narrows, since a step elsewhere leaves its underside ragged.
+      widest = cut.shape.stitches_in(cut.rows - 1)
+      droop = sleeve_droop * (widest - width) / (widest - cut.shape.width)
+      depth = droop + if column < half { half - 1 - column } else { column - half }
       @sleeve_spot(tube_side, points_left, cut.rows - 1 - row, depth)
     }
   }
 }
 
-// `reach` counts out from the shoulder, and `depth` down from the top of the arm.
+// `reach` counts out from the shoulder, and `depth` down from it.
 fn Pattern.sleeve_spot(self, side: Side, points_left: Bool, reach: Int, depth: Int) -> Spot {
   chest = if side is :front { @front.width } else { @back.width }
   x = if points_left { centered(chest) - 1 - reach } else { centered(chest) + chest + reach }
-  Spot { side, x, y: collar_rows + reach / sleeve_slope + depth }
+  Spot { side, x, y: collar_rows + depth }
 }

@@ -45,7 +45,7 @@ pub fn unraveled(seed: u32) -> Sweater {
 
   var puzzle = Puzzle.new()
   for part in [Part.front_yoke] + others {
-    length = if part is :front_yoke { rng.between(20, 80) } else { rng.between(150, 450) }
+    length = if part is :front_yoke { rng.between(130, 190) } else { rng.between(150, 450) }
     puzzle.add_scrap(scrap(edit rng, original.front, length))
     puzzle.add_piece(part, original.pattern.cut(part).shape, original.picture(part))
   }
