@@ -3,6 +3,7 @@ import ./game { Game }
 import ./pattern { Part, Side }
 
 pub type Screen = strand | sweater
+pub type Dialog = help | confirm_quit
 
 pub data App {
   seed: u32,
@@ -10,6 +11,7 @@ pub data App {
   screen: Screen = :strand,
   side: Side = :front,  // the side of the sweater that faces up
   notice: Text = "",
+  dialog: Dialog? = none,
 }
 
 pub fn App.new(seed: u32) -> App { App { seed, game: Game.new(seed) } }
@@ -22,6 +24,11 @@ pub fn App.apply(edit self, move: game.Move) {
 pub fn App.go_to(edit self, screen: Screen) {
   @notice.clear()
   @screen = screen
+}
+
+pub fn App.has_unfinished_work(self) -> Bool {
+  puzzle = @game.sweater.puzzle
+  puzzle.pinned_count() > 0 and not puzzle.is_solved()
 }
 
 pub fn App.turn_over(edit self) {

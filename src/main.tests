@@ -3,7 +3,7 @@ import sockets { FakeSignals }
 import system { FakeEnv, FakeLog, FakeStdin, FakeStdout }
 import unix { FakeTerminal }
 
-with Env = FakeEnv.new(),
+with Env = FakeEnv { vars: Map.of_pairs([("TERM", "xterm-256color")]), arguments: [] },
   Log = FakeLog.new(),
   Signals = FakeSignals.new(),
   Stdin = FakeStdin { input: [], stays_open: true },
@@ -13,10 +13,10 @@ with Env = FakeEnv.new(),
 test "q quits, and the terminal is put back" {
   // If the q were lost, the program would rightly keep running.
   run_as_written()
-  Stdin.after(1s, "+")
+  Stdin.after(1s, "\r")
   Stdin.after(2s, "q")
   expect main() == 0 and Terminal.mode is :normal
-  expect Stdout.out.contains("Unraveled")
+  expect Stdout.out.contains("Unraveled") and Stdout.out.contains("How to play")
 }
 
 test "Ctrl-C isn't a success" {
@@ -35,4 +35,14 @@ test "the terminal is put back after SIGTERM" {
 test "it says so if there's no terminal" {
   Terminal.attached = false
   expect main() == 1 and Log.lines.any(line => line.contains("can't use the terminal"))
+}
+
+test "it says so if there's no color, since every stitch would look the same" {
+  Env.vars["NO_COLOR"] = "1"
+  expect main() == 1 and Log.lines.any(line => line.contains("shows color"))
+}
+
+test "a seed has to be in range" {
+  Env.arguments = ["--seed", each("-1", "4294967296", "wool")]
+  expect main() == 2
 }

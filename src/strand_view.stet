@@ -10,7 +10,7 @@ import ./pixels { Pixels, backdrop }
 import ./sweater_view
 
 const rows_below_start = 4
-const metered_rows = 14
+pub const metered_rows = 14
 
 // Room for the tallest piece.
 const rows_above_start = 24
@@ -28,7 +28,11 @@ pub fn show(game: Game, side: Side) {
   ui.with_size((columns, lines) => ui.row(height: :fill, gap: gap, () => {
     zoom_across = (columns - gap - panel_width) / folding_width
     zoom_down = 2 * (lines - 1) / (rows_above_start + rows_below_start)
-    zoom = max(min(zoom_across, zoom_down), 1)
+    zoom = min(zoom_across, zoom_down)
+    if zoom < 1 {
+      return ui.text("The window is too small. It needs 80 columns and 24 rows.")
+    }
+
     ui.canvas(:fixed(folding_width * zoom), (edit frame) => draw_folding(edit frame, game, zoom))
     ui.column(width: :fill, gap: 1, () => {
       ui.column(width: :fixed(panel_width), () => {

@@ -25,6 +25,24 @@ const moves: List<(Key, Move)> = [
   (:char('0'), :straighten),
 ]
 
+const help = """
+  Someone painted sheep on a sweater, and someone else unraveled it.
+  Its seven pieces lie along this strand, with speckled scrap between.
+  Fold the strand into rows, from the bottom up, until one is sharp.
+
+  ↑ ↓ PgUp PgDn   scroll until a piece begins at the first row
+  - +             change the width, until its streaks stack up
+  ← →             slide the start, until the double image joins
+  r R             more or fewer rows of ribbing, the doubled red yarn
+  t T             set how often a sleeve widens above its cuff
+  Enter           pin it, with its bottom edge on the first row
+  0  Home  End    clear ribbing and taper, or jump to an end
+
+  The hint is how well neighboring rows agree, in the lowest {strand_view.metered_rows}.
+  Each row's lamp shows the same for it and the row below.
+  The first piece has no ribbing or taper, and is about 30 wide.
+  """
+
 // This runs again after every key or timer, so it changes the state only inside a handler.
 pub fn show(edit app: App) {
   title_line(app)
@@ -34,9 +52,16 @@ pub fn show(edit app: App) {
   }
 
   if ui.is_pressed(:char(' '), help: "turn it over") { app.turn_over() }
-  if ui.is_pressed(:char('q'), help: "quit") { ui.quit() }
+  if ui.is_pressed(:char('?'), help: "help") { app.dialog = :help }
+  if ui.is_pressed(:char('q'), help: "quit") { ask_to_quit(edit app) }
   ui.label(app.notice, style: Style { color: :yellow })
   ui.key_help()
+
+  match app.dialog {
+    some(:help) => help_dialog(edit app)
+    some(:confirm_quit) => quit_dialog(edit app)
+    none => {}
+  }
 }
 
 fn title_line(app: App) {
@@ -66,4 +91,32 @@ fn sweater_screen(edit app: App) {
       or ui.is_pressed(:escape) {
     app.go_to(:strand)
   }
+}
+
+fn ask_to_quit(edit app: App) {
+  if app.has_unfinished_work() { app.dialog = :confirm_quit } else { ui.quit() }
+}
+
+fn help_dialog(edit app: App) {
+  ui.dialog("help", "How to play", width: :fixed(74), gap: 1, () => {
+    ui.text(help)
+    if ui.is_pressed(:enter, help: "play") or ui.is_pressed(:escape) or ui.is_pressed(:char('?')) {
+      app.dialog = none
+    }
+
+    if ui.is_pressed(:char('q'), help: "quit") { ask_to_quit(edit app) }
+    ui.key_help()
+  })
+}
+
+fn quit_dialog(edit app: App) {
+  ui.dialog("quit", "Leave the sweater unfinished?", gap: 1, () => {
+    ui.text("Your pins won't be kept.")
+    if ui.is_pressed(:char('y'), help: "quit") { ui.quit() }
+    if ui.is_pressed(:char('n'), help: "keep playing") or ui.is_pressed(:escape) {
+      app.dialog = none
+    }
+
+    ui.key_help()
+  })
 }

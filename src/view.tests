@@ -1,5 +1,5 @@
 // A Session runs the view with no terminal.
-import ./app { Screen }
+import ./app { Dialog, Screen }
 import ./player { down, end, keys_for, left, page_down, page_up, right, up }
 
 fn render(edit session: ui.Session, edit app: App) -> tui.Frame {
@@ -68,7 +68,29 @@ test "the last pin, and no earlier one, brings the flock home" {
   }
 }
 
-test "a screen of any size can be drawn" (columns: u8, rows: u8, screen: Screen) {
-  var app = App { ..started(), screen }, session = ui.Session.new((Int(columns), Int(rows)))
+test "a screen of any size can be drawn" (columns: u8, rows: u8, screen: Screen, dialog: Dialog?) {
+  var app = App { ..started(), screen, dialog }, session = ui.Session.new((Int(columns), Int(rows)))
   _ = render(edit session, edit app)
+}
+
+test "a window that's too small says so" {
+  var app = started(), session = ui.Session.new(each((79, 24), (80, 16)))
+  expect render(edit session, edit app).text().contains("too small")
+}
+
+test "the help fits the screen, and the Enter that closes it pins nothing" {
+  expect help.lines().all(line => screen_after("?").contains(line))
+  expect screen_after("?\r") == screen_after("")
+}
+
+fn quits_after(keys: Str) -> Bool {
+  var app = started(), session = ui.Session.new((80, 24))
+  session.send_keys(keys)
+  _ = render(edit session, edit app)
+  session.has_quit()
+}
+
+test "q asks first if pins would be lost" {
+  expect quits_after("q") and quits_after(keys_to_pin(0) + "qy")
+  expect not quits_after(keys_to_pin(0) + each("q", "qny", "?q"))
 }

@@ -22,6 +22,10 @@ fn main() {
     output: :terminal,
     rows: 24,
     columns: 80,
+    settings: [
+      exec.EnvVar { name: "TERM", value: "xterm-256color" },
+      exec.EnvVar { name: "NO_COLOR", value: "" },
+    ],
     input_permit: exec.any_input(),
   }
 
@@ -29,6 +33,8 @@ fn main() {
   :started(child) = exec.start(program, options) else panic("it didn't start")
   terminal = Exec.stream(child, :input) else panic("it has no terminal")
   var screen = tui.Pane.new(80, 24, 0)
+  wait_for(terminal, edit screen, "How to play")
+  terminal.add("\r".bytes)
   wait_for(terminal, edit screen, "24 stitches")
   terminal.add("+".bytes)
   wait_for(terminal, edit screen, "25 stitches")
