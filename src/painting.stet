@@ -122,8 +122,8 @@ fn paint_land(edit painting: Painting, edit rng: Rng) {
 // Each sheep strays only as far as keeps it clear of the others, and on the smallest sweater.
 fn paint_flock(edit painting: Painting, edit rng: Rng) {
   flock = [
-    (ewe(edit rng), rng.between(9, 12), 9),
-    (ewe(edit rng), rng.between(55, 58), 9),
+    (ewe(edit rng), rng.between(9, 12), 8),
+    (ewe(edit rng), rng.between(55, 58), 8),
     (ewe(edit rng), rng.between(27, 30), rng.between(10, 11)),
     (lamb, rng.between(42, 45), rng.between(14, 15)),
     (ram, rng.between(26, 28), rng.between(20, 21)),

@@ -7,6 +7,12 @@ test "a seed always gives the same strand, and another seed a different one" {
 }
 
 test "pinning every piece rebuilds the painting, with no sheep cut off" (seed: u32, side: Side) {
+  check_rebuilt(seed, side)
+}
+
+test "a hoof stays on the narrowest sleeve" { check_rebuilt(each(186, 1411), each(Side.all)) }
+
+fn check_rebuilt(seed: u32, side: Side) {
   var sweater = unraveled(seed), rng = random.new(seed)
   original = Original.new(edit rng)
   expect Part.all.all(part => sweater.puzzle.pieces.count(piece => piece.part == part) == 1)
