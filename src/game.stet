@@ -65,6 +65,11 @@ pub fn Game.pin(edit self) -> PinResult {
   }
 
   claim if result is not :pinned(_) { self == old self }
+  claim @sweater.puzzle.strand == before.strand
+    and @sweater.puzzle.pieces.size == before.pieces.size
+  claim every index, piece in before.pieces {
+    if piece.is_pinned { @sweater.puzzle.pieces[index] == piece }
+  }
 
   outcome = @sweater.puzzle.pin(@setting)
   if outcome is :pinned(index) {

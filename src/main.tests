@@ -2,6 +2,7 @@
 import sockets { FakeSignals }
 import system { FakeEnv, FakeLog, FakeStdin, FakeStdout }
 import unix { FakeTerminal }
+import ./player { keys_for }
 
 with Env = FakeEnv { vars: Map.of_pairs([("TERM", "xterm-256color")]), arguments: [] },
   Log = FakeLog.new(),
@@ -45,4 +46,15 @@ test "it says so if there's no color, since every stitch would look the same" {
 test "a seed has to be in range" {
   Env.arguments = ["--seed", each("-1", "4294967296", "wool")]
   expect main() == 2
+}
+
+test "the sweater that a seed names can be played to the end" {
+  run_as_written()
+  Env.arguments = ["--seed", "4294967295"]
+  pieces = App.new(4294967295).game.sweater.puzzle.pieces
+
+  // Each piece's first Enter leaves the help, or the sweater that the last pin showed.
+  Stdin.after(1s, pieces.map(piece => "\r{keys_for(piece.knitted_as)}\r").join(""))
+  Stdin.after(1m, "q")
+  expect main() == 0 and Stdout.out.contains("home.")
 }

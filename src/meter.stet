@@ -10,8 +10,8 @@ spec fn column_under(lower: Row, upper: Row, column: Int) -> Int {
 }
 
 pub fn agreement(lower: Row, upper: Row) -> Agreement {
-  claim result.compared == range_list(0, upper.width).count(at => is_stacked(lower, upper, at))
-  claim result.matching == range_list(0, upper.width).count(at => is_match(lower, upper, at))
+  claim result.compared == stacked(lower, upper)
+  claim result.matching == matches(lower, upper)
 
   overhang = (upper.width - lower.width) / 2
   var matching = 0, compared = 0
@@ -29,6 +29,14 @@ pub fn agreement(lower: Row, upper: Row) -> Agreement {
   Agreement { matching, compared }
 }
 
+spec fn stacked(lower: Row, upper: Row) -> Int {
+  range_list(0, upper.width).count(at => is_stacked(lower, upper, at))
+}
+
+spec fn matches(lower: Row, upper: Row) -> Int {
+  range_list(0, upper.width).count(at => is_match(lower, upper, at))
+}
+
 spec fn is_stacked(lower: Row, upper: Row, column: Int) -> Bool {
   color_at(upper, column) is not none
     and color_at(lower, column_under(lower, upper, column)) is not none
@@ -41,8 +49,14 @@ spec fn is_match(lower: Row, upper: Row, column: Int) -> Bool {
 
 // Adds up each row's agreement with the one below it.
 pub fn overall(rows: [Row]) -> Agreement {
+  claim result.matching == range_list(1, rows.size).sum(at => matches(rows[at - 1], rows[at]))
+  claim result.compared == range_list(1, rows.size).sum(at => stacked(rows[at - 1], rows[at]))
+
   var matching = 0, compared = 0
   for index in 1..rows.size {
+    invariant matching == range_list(1, index).sum(at => matches(rows[at - 1], rows[at]))
+    invariant compared == range_list(1, index).sum(at => stacked(rows[at - 1], rows[at]))
+
     pair = agreement(rows[index - 1], rows[index])
     matching += pair.matching
     compared += pair.compared
