@@ -11,3 +11,13 @@
 4. The hint meter tells me only how well neighboring rows agree. It knows nothing of the answer.
 5. A piece that I've pinned stays pinned, and a wrong pin costs me nothing.
 6. When every piece is pinned, I see the whole sweater, with the flock as it was painted.
+
+## Other rules
+- A pin judges only as many rows as the piece has. Whatever lies above them doesn't matter.
+- After a pin, the start moves to the end of that piece, and the ribbing and taper are cleared.
+- The front yoke is always first on the strand. The other pieces are shuffled, with scrap yarn between them.
+- The width runs from 4 to 36, and the ribbing and the taper up to 8. A row that tapers out past 36 stitches is cropped on the screen, and no piece is that wide.
+- Scrolling keeps the picture facing the same way, so a piece may be seen, and pinned, from its wrong side, as its mirror image.
+- A sleeve or the collar is a tube, so its one stretch of yarn fills in both sides of the sweater.
+- Quitting asks first if some pieces are pinned, but not all.
+- With no terminal, or one without color, the program says so and exits with 1.
