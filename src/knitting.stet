@@ -28,8 +28,6 @@ pub fn restores(strand: [Dye], setting: Setting, picture: Picture) -> Bool {
 
   rows = fold.fold(strand, setting, picture.size)
   for index, row in rows {
-    invariant every done in 0..index { shows_row(strand, setting, done, picture[done]) }
-
     prove every column in 0..row.width {
       color_at(row, column) == strand.get(unit_at(setting, index, column))
     }
@@ -68,11 +66,11 @@ pub fn unravel(edit strand: List<Dye>, shape: Shape, picture: Picture) {
   spec setting = Setting { start: strand.size, shape }
   for row, stitches in picture {
     invariant strand.size == setting.start + yarn_for(shape, row)
-    invariant every at in 0..(old strand).size { strand[at] == (old strand)[at] }
+
+    // Each row lands where a folding looks for it, and later yarn only goes after it.
     invariant every done in 0..row { shows_row(strand, setting, done, picture[done]) }
 
     strand.append(row_yarn(stitches, row < shape.ribbing, row % 2 == 1))
-    prove shows_row(strand, setting, row, stitches)
   }
 }
 

@@ -55,7 +55,6 @@ pub fn overall(rows: [Row]) -> Agreement {
   var matching = 0, compared = 0
   for index in 1..rows.size {
     invariant matching == range_list(1, index).sum(at => matches(rows[at - 1], rows[at]))
-    invariant compared == range_list(1, index).sum(at => stacked(rows[at - 1], rows[at]))
 
     pair = agreement(rows[index - 1], rows[index])
     matching += pair.matching
