@@ -71,5 +71,10 @@ pub fn Agreement.percent(self) -> Int? {
     0 <= percent <= 100 and (percent == 100) == (@matching == @compared)
   }
 
+  // It's the share that match, rounded down.
+  claim if result is some(percent) {
+    percent * @compared <= 100 * @matching < (percent + 1) * @compared
+  }
+
   if @compared == 0 { none } else { 100 * @matching / @compared }
 }

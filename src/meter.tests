@@ -28,3 +28,9 @@ test "there's no reading where the strand has run out" {
   expect reading("abcd", Shape { width: 4 }, 3).percent() is none
   expect overall([]).percent() is none
 }
+
+test "the percentage is rounded down, so that only a perfect reading is 100" {
+  expect Agreement { matching: 2, compared: 3 }.percent() == 66
+  expect Agreement { matching: 467, compared: 468 }.percent() == 99
+  expect Agreement { matching: 1, compared: 468 }.percent() == 0
+}
