@@ -39,6 +39,7 @@ pub spec fn row_width(shape: Shape, row: Int) -> Int {
 // The units of yarn that the first `rows` rows take.
 pub spec fn yarn_for(shape: Shape, rows: Int) -> Int {
   claim result >= 0
+  claim if shape.ribbing == 0 and shape.taper == 0 and rows >= 0 { result == rows * shape.width }
 
   if rows <= 0 { return 0 }
   width = row_width(shape, rows - 1)
@@ -53,11 +54,11 @@ pub data Row {
 }
 
 // The part of `from..to` that's on the strand.
-spec fn stretch(strand: [Dye], from: Int, to: Int) -> [Dye] {
+pub spec fn stretch(strand: [Dye], from: Int, to: Int) -> [Dye] {
   if 0 <= from <= to { strand[min(from, strand.size)..min(to, strand.size)] } else { [] }
 }
 
-spec fn is_row(row: Row, strand: [Dye], setting: Setting, index: Int) -> Bool {
+pub spec fn is_row(row: Row, strand: [Dye], setting: Setting, index: Int) -> Bool {
   from = setting.start + yarn_for(setting.shape, index)
   to = setting.start + yarn_for(setting.shape, index + 1)
   row.yarn == stretch(strand, from, to)

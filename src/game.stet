@@ -1,4 +1,5 @@
 // The player's folding of the strand, and the moves that change it. There's no screen here.
+import ./dye { Dye }
 import ./fold { Row, Setting, Shape, max_ribbing, max_taper, max_width, min_width }
 import ./knitting { shows }
 import ./puzzle { PinResult }
@@ -81,12 +82,24 @@ pub fn Game.pin(edit self) -> PinResult {
 }
 
 pub fn Game.rows(self, count: Size) -> List<Row> {
+  // They're the strand as it's folded at the player's setting, with every unit in its order.
+  spec strand = @sweater.puzzle.strand
+  claim result.size == count
+  claim every index in 0..count { fold.is_row(result[index], strand, @setting, index) }
+  claim result.flat_map(row => row.yarn)
+    == fold.stretch(strand, @setting.start, @setting.start + fold.yarn_for(@setting.shape, count))
+
   fold.fold(@sweater.puzzle.strand, @setting, count)
 }
 
 // Up to `count` plain rows that end at the start, bottom first. Without them, a player couldn't see
 // that a piece's first rows had been left out.
 pub fn Game.rows_before(self, count: Size) -> List<Row> {
+  claim result.size == min(count, @setting.start / @setting.shape.width)
+  claim every index, row in result {
+    is_row_before(row, @sweater.puzzle.strand, @setting, result.size - index)
+  }
+
   width = @setting.shape.width
   available = min(count, @setting.start / width)
   earlier = Setting { start: @setting.start - available * width, shape: Shape { width } }
@@ -95,4 +108,14 @@ pub fn Game.rows_before(self, count: Size) -> List<Row> {
   // The last of them has to lead into row 0, which runs rightward.
   for index, edit row in rows { row.runs_leftward = (available - index) % 2 == 1 }
   rows
+}
+
+// `depth` is 1 for the row that ends at the start, 2 for the one under it, and so on.
+spec fn is_row_before(row: Row, strand: [Dye], setting: Setting, depth: Int) -> Bool {
+  width = setting.shape.width
+  from = setting.start - depth * width
+  row.yarn == fold.stretch(strand, from, from + width)
+    and row.width == width
+    and not row.is_ribbed
+    and row.runs_leftward == (depth % 2 == 1)
 }
