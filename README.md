@@ -36,4 +36,4 @@ These hold for every call that returns. Indexes and arithmetic are checked at ru
 ## What's only tested
 - The keys, and what's drawn on the screen, including the meter's percentage and which rows it's given.
 - That each piece has its own shape, and that together they rebuild the painting with no sheep cut off.
-- That a piece's rows, taken all together, agree better at its own setting than at a wrong one a step away. That's not promised of the 14 rows on the meter.
+- That a piece's rows, taken all together, agree better at its own setting than at a wrong one whose start, width, ribbing or taper is off by one. That's not promised of the 14 rows on the meter, or of scrolling by a row, which for a rare seed agrees as well.

@@ -43,8 +43,9 @@ test "only a pinned piece shows on the sweater" {
   expect sweater.lay_out(:back).at(39, 10) == :missing(:back_yoke)
 }
 
-// The settings that are one key press away.
-fn neighbors(setting: Setting) -> List<Setting> {
+// The settings whose start, width, ribbing or taper is one more or one less. Scrolling by a row
+// isn't among them, since that can agree as well as the piece does.
+fn off_by_one(setting: Setting) -> List<Setting> {
   shape = setting.shape
   [-1, 1].flat_map(step => {
     var found: List<Setting> = [
@@ -63,14 +64,28 @@ fn neighbors(setting: Setting) -> List<Setting> {
   })
 }
 
-test "a piece's rows agree better than at any wrong setting next to its own" (seed: u32) {
+test "a piece's rows agree better than at a wrong setting with one dial off by one" (seed: u32) {
   puzzle = unraveled(seed).puzzle
   for piece in puzzle.pieces {
     right = meter.overall(fold.fold(puzzle.strand, piece.knitted_as, piece.picture.size))
-    for setting in neighbors(piece.knitted_as) {
+    for setting in off_by_one(piece.knitted_as) {
       if knitting.restores(puzzle.strand, setting, piece.picture) { continue }
       wrong = meter.overall(fold.fold(puzzle.strand, setting, piece.picture.size))
       expect wrong.matching * right.compared < right.matching * wrong.compared
     }
   }
+}
+
+// These are the only two cases among the seeds below 100,000. The meter can't know that a row of
+// scrap has taken the place of one of the piece's.
+test "a yoke that's scrolled by a row can agree as well, and is still refused" {
+  (seed, part, rows) = each((u32(2506), Part.front_yoke, -1), (u32(29_345), Part.back_yoke, 1))
+  var puzzle = unraveled(seed).puzzle
+  piece = puzzle.pieces.first_where(piece => piece.part == part) else panic("a piece is missing")
+  own = piece.knitted_as
+  scrolled = Setting { ..own, start: own.start + rows * own.shape.width }
+  right = meter.overall(fold.fold(puzzle.strand, own, piece.picture.size))
+  wrong = meter.overall(fold.fold(puzzle.strand, scrolled, piece.picture.size))
+  expect wrong.matching * right.compared >= right.matching * wrong.compared
+  expect puzzle.pin(scrolled) == :no_match
 }
