@@ -2,7 +2,7 @@
 import ./dye { Dye }
 import ./fold { Row, Setting, Shape, max_ribbing, max_taper, max_width, min_width }
 import ./knitting { shows }
-import ./puzzle { PinResult }
+import ./puzzle { Piece, PinResult }
 import ./sweater { Sweater }
 
 const first_width = 24
@@ -65,11 +65,30 @@ pub fn Game.pin(edit self) -> PinResult {
     not piece.is_pinned and shows(before.strand, old @setting, piece.picture)
   }
 
+  claim (result is :no_match)
+    == every piece in before.pieces { not shows(before.strand, old @setting, piece.picture) }
+
+  // The piece that it names is one that the folding shows.
+  claim if result is :pinned(found) | :already_pinned(found) {
+    found < before.pieces.size
+      and shows(before.strand, old @setting, before.pieces[found].picture)
+      and before.pieces[found].is_pinned == (result is :already_pinned(_))
+  }
+
+  claim if result is :pinned(found) {
+    @setting.start == before.pieces[found].end
+      and @setting.shape == Shape { width: old @setting.shape.width }
+  }
+
   claim if result is not :pinned(_) { self == old self }
+
+  // Only that piece becomes pinned, and nothing else about the sweater changes.
+  claim @sweater.pattern == old @sweater.pattern
   claim @sweater.puzzle.strand == before.strand
     and @sweater.puzzle.pieces.size == before.pieces.size
   claim every index, piece in before.pieces {
-    if piece.is_pinned { @sweater.puzzle.pieces[index] == piece }
+    @sweater.puzzle.pieces[index]
+      == Piece { ..piece, is_pinned: piece.is_pinned or result == :pinned(index) }
   }
 
   outcome = @sweater.puzzle.pin(@setting)

@@ -45,6 +45,15 @@ pub fn Puzzle.pin(edit self, setting: Setting) -> PinResult {
       and not (old @pieces)[found].is_pinned
   }
 
+  // A refusal gives the true reason.
+  claim (result is :no_match)
+    == every piece in old @pieces { not shows(@strand, setting, piece.picture) }
+  claim if result is :already_pinned(found) {
+    found < @pieces.size
+      and shows(@strand, setting, @pieces[found].picture)
+      and (old @pieces)[found].is_pinned
+  }
+
   // Nothing changes but that one pin, so no progress is ever lost.
   claim @strand == old @strand and @pieces.size == old @pieces.size
   claim every index, before in old @pieces {
