@@ -2,7 +2,7 @@
 import ./dye { Dye }
 import ./fold { Row, Setting, Shape, max_ribbing, max_taper, max_width, min_width }
 import ./knitting { shows }
-import ./puzzle { Piece, PinResult }
+import ./puzzle { Piece, PinResult, keeps_progress }
 import ./sweater { Sweater }
 
 const first_width = 24
@@ -15,6 +15,7 @@ pub type Game {
   pub readonly is_turned: Bool = false,
 }
   claim @setting.start <= @sweater.puzzle.strand.size
+  claim every method { keeps_progress((old @sweater).puzzle, @sweater.puzzle) }
 
 pub fn Game.new(seed: u32) -> Game { Game { sweater: sweater.unraveled(seed) } }
 

@@ -17,6 +17,15 @@ pub type Puzzle { pub readonly strand: List<Dye> = [], pub readonly pieces: List
   claim every piece in @pieces { shows(@strand, piece.knitted_as, piece.picture) }
   claim every piece in @pieces { piece.end <= @strand.size }
 
+// The strand and the pieces are as they were, except that more of them may be pinned.
+pub spec fn keeps_progress(before: Puzzle, after: Puzzle) -> Bool {
+  after.strand == before.strand
+    and after.pieces.size == before.pieces.size
+    and every index, piece in before.pieces {
+      after.pieces[index] == piece or after.pieces[index] == Piece { ..piece, is_pinned: true }
+    }
+}
+
 pub fn Puzzle.new() -> Puzzle { Puzzle {} }
 
 // Adds yarn that belongs to no piece.

@@ -3,6 +3,7 @@ import extra/term_ui as ui
 import extra/tui { Key, Style }
 import ./app { App }
 import ./game { Move }
+import ./puzzle { keeps_progress }
 import ./strand_view
 import ./sweater_view
 
@@ -45,6 +46,9 @@ const help = """
 
 // This runs again after every key or timer, so it changes the state only inside a handler.
 pub fn show(edit app: App) {
+  // No key, on any screen, changes the strand or unpins a piece.
+  claim keeps_progress((old app).game.sweater.puzzle, app.game.sweater.puzzle)
+
   title_line(app)
   match app.screen {
     :strand => strand_screen(edit app)
