@@ -1,6 +1,6 @@
 // A strand, the pieces that are hidden in it, and which of them have been pinned.
 import ./dye { Dye }
-import ./fold { Setting, Shape }
+import ./fold { Setting, Shape, yarn_for }
 import ./knitting { Picture, has_shape, shows }
 import ./pattern { Part }
 
@@ -16,6 +16,9 @@ pub type Puzzle { pub readonly strand: List<Dye> = [], pub readonly pieces: List
   // Every piece has a setting that restores it exactly.
   claim every piece in @pieces { shows(@strand, piece.knitted_as, piece.picture) }
   claim every piece in @pieces { piece.end <= @strand.size }
+  claim every piece in @pieces {
+    piece.end == piece.knitted_as.start + yarn_for(piece.knitted_as.shape, piece.picture.size)
+  }
 
 // The strand and the pieces are as they were, except that more of them may be pinned.
 pub spec fn keeps_progress(before: Puzzle, after: Puzzle) -> Bool {
@@ -84,4 +87,8 @@ fn Puzzle.is_restored(self, piece: Piece, setting: Setting) -> Bool {
 
 pub fn Puzzle.pinned_count(self) -> Int { @pieces.count(piece => piece.is_pinned) }
 
-pub fn Puzzle.is_solved(self) -> Bool { @pieces.all(piece => piece.is_pinned) }
+pub fn Puzzle.is_solved(self) -> Bool {
+  claim result == (@pinned_count() == @pieces.size)
+
+  @pieces.all(piece => piece.is_pinned)
+}

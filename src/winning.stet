@@ -1,0 +1,34 @@
+// A proof that the game can always be won, by a player who knows the answers. The program doesn't
+// call it. It makes only the moves that have a key.
+import ./fold { Setting }
+import ./game { Game }
+import ./puzzle { keeps_progress }
+
+// It works from any position, so no move or pin can leave the player stuck.
+pub fn win(edit game: Game) {
+  claim game.sweater.puzzle.is_solved()
+  claim never panics
+  claim terminates
+
+  for index in 0..game.sweater.puzzle.pieces.size {
+    invariant keeps_progress((old game).sweater.puzzle, game.sweater.puzzle)
+    invariant every done in 0..index { game.sweater.puzzle.pieces[done].is_pinned }
+
+    turn_dials(edit game, game.sweater.puzzle.pieces[index].knitted_as)
+    _ = game.pin()
+  }
+}
+
+fn turn_dials(edit game: Game, target: Setting) {
+  proved require target.start <= game.length()
+
+  claim game.setting == target and game.sweater == (old game).sweater
+
+  game.apply(:to_first)
+  game.apply(:straighten)
+  for _ in 0..target.start { game.apply(:slide(1)) }
+  for _ in game.setting.shape.width..target.shape.width { game.apply(:widen(1)) }
+  for _ in target.shape.width..game.setting.shape.width { game.apply(:widen(-1)) }
+  for _ in 0..target.shape.ribbing { game.apply(:rib(1)) }
+  for _ in 0..target.shape.taper { game.apply(:taper(1)) }
+}
