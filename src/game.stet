@@ -33,6 +33,13 @@ pub type Move =
 pub fn Game.apply(edit self, move: Move) {
   // Folding never changes the strand, or what has been pinned.
   claim @sweater == old @sweater
+  claim never panics
+
+  // A move along the strand keeps the shape, and a change of shape keeps the place.
+  claim match move {
+    :slide(_) | :scroll(_) | :to_first | :to_last => @setting.shape == old @setting.shape
+    :widen(_) | :rib(_) | :taper(_) | :straighten => @setting.start == old @setting.start
+  }
 
   Shape { width, ribbing, taper } = @setting.shape
   match move {

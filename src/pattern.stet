@@ -31,6 +31,7 @@ pub data Cut { shape: Shape, rows: Size }
 
 // One side's yoke and body, which are joined across the chest.
 type Torso { width: Width, yoke_rows: Size, hem: Ribbing }
+  where 0 < yoke_rows < sweater_height - collar_rows
 
 pub type Pattern {
   front: Torso,
@@ -63,6 +64,9 @@ fn random_sleeve(edit rng: Rng, taper: Taper) -> Shape {
 }
 
 pub fn Pattern.cut(self, part: Part) -> Cut {
+  // Any folding at all would show a piece that had no rows.
+  claim result.rows > 0
+
   match part {
     :front_yoke => @front.yoke()
     :front_body => @front.body()

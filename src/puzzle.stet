@@ -37,6 +37,10 @@ pub fn Puzzle.add_scrap(edit self, scrap: [Dye]) { @strand.extend(scrap) }
 pub fn Puzzle.add_piece(edit self, part: Part, shape: Shape, take picture: Picture) {
   proved require has_shape(picture, shape)
 
+  spec setting = Setting { start: old @strand.size, shape }
+  claim @pieces
+    == old @pieces + [Piece { part, picture: old picture, knitted_as: setting, end: @strand.size }]
+
   knitted_as = Setting { start: @strand.size, shape }
   knitting.unravel(edit @strand, shape, picture)
   @pieces.push(Piece { part, picture, knitted_as, end: @strand.size })

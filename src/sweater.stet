@@ -5,7 +5,7 @@ import ./grid { Grid }
 import ./knitting { Picture, has_shape }
 import ./painting { Painting }
 import ./pattern { Part, Pattern, Side, sweater_height, sweater_width }
-import ./puzzle { Puzzle }
+import ./puzzle { Piece, Puzzle }
 
 // Three stripes read differently backward, so ribs line up only where the rows really turn. Two
 // would line up at almost any width, and mislead the meter.
@@ -26,6 +26,7 @@ fn Original.new(edit rng: Rng) -> Original {
 
 fn Original.picture(self, part: Part) -> Picture {
   claim has_shape(result, @pattern.cut(part).shape)
+  claim result.size == @pattern.cut(part).rows
 
   cut = @pattern.cut(part)
   List.filled_by(cut.rows, row => List.filled_by(cut.shape.stitches_in(row), column => {
@@ -36,6 +37,13 @@ fn Original.picture(self, part: Part) -> Picture {
 }
 
 pub fn unraveled(seed: u32) -> Sweater {
+  // Each part is on the strand once, as the pattern cuts it, and is still to be found.
+  claim result.puzzle.pieces.size == 7
+  claim every part: Part { result.puzzle.pieces.any(piece => piece.part == part) }
+  claim every piece in result.puzzle.pieces {
+    not piece.is_pinned and is_cut_from(result.pattern, piece)
+  }
+
   var rng = random.new(seed)
   original = Original.new(edit rng)
 
@@ -43,8 +51,16 @@ pub fn unraveled(seed: u32) -> Sweater {
   var others = Part.all.filter(part => part is not :front_yoke)
   rng.shuffle(edit others)
 
+  order = [Part.front_yoke] + others
+  prove every part: Part { order.has(part) }
+
   var puzzle = Puzzle.new()
-  for part in [Part.front_yoke] + others {
+  for count, part in order {
+    invariant puzzle.pieces.size == count
+    invariant every index, piece in puzzle.pieces {
+      piece.part == order[index] and not piece.is_pinned and is_cut_from(original.pattern, piece)
+    }
+
     length = if part is :front_yoke { rng.between(130, 190) } else { rng.between(150, 450) }
     puzzle.add_scrap(scrap(edit rng, original.front, length))
     puzzle.add_piece(part, original.pattern.cut(part).shape, original.picture(part))
@@ -52,6 +68,11 @@ pub fn unraveled(seed: u32) -> Sweater {
 
   puzzle.add_scrap(scrap(edit rng, original.front, 150))
   Sweater { pattern: original.pattern, puzzle }
+}
+
+spec fn is_cut_from(design: Pattern, piece: Piece) -> Bool {
+  cut = design.cut(piece.part)
+  piece.knitted_as.shape == cut.shape and 0 < piece.picture.size == cut.rows
 }
 
 // The yarn that sewed up the seams has the painting's colors in no order, so that a piece doesn't
