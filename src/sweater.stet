@@ -4,7 +4,7 @@ import ./dye { Dye }
 import ./grid { Grid }
 import ./knitting { Picture, has_shape }
 import ./painting { Painting }
-import ./pattern { Part, Pattern, Side, sweater_height, sweater_width }
+import ./pattern { Part, Pattern, Side, Spot, sweater_height, sweater_width }
 import ./puzzle { Piece, Puzzle }
 
 // Three stripes read differently backward, so ribs line up only where the rows really turn. Two
@@ -84,11 +84,73 @@ fn scrap(edit rng: Rng, source: Painting, length: Int) -> List<Dye> {
 // What's at one place on the table.
 pub type Patch = bare | missing(Part) | stitch(Dye)
 
+// Each patch that isn't bare is the place of a piece's stitch, and shows it just if that's pinned.
+spec fn Sweater.accounts_for(self, patches: Grid<Patch>, side: Side) -> Bool {
+  patches.width == sweater_width
+    and patches.height == sweater_height
+    and every x in 0..sweater_width {
+      every y in 0..sweater_height {
+        patches.at(x, y) is :bare or @has_patch(Spot { side, x, y }, patches.at(x, y))
+      }
+    }
+}
+
+spec fn Sweater.has_patch(self, spot: Spot, patch: Patch) -> Bool {
+  any piece in @puzzle.pieces {
+    any row, stitches in piece.picture {
+      any column, dye in stitches {
+        @pattern.spot(piece.part, row, column) == spot
+          and patch == if piece.is_pinned { :stitch(dye) } else { :missing(piece.part) }
+      }
+    }
+  }
+}
+
+// No stitch in the piece's lowest `rows` has its place left bare.
+spec fn Sweater.lays_out(self, patches: Grid<Patch>, side: Side, piece: Piece, rows: Int) -> Bool {
+  every row, stitches in piece.picture {
+    row >= rows or every column in 0..stitches.size {
+      not is_bare(patches, side, @pattern.spot(piece.part, row, column))
+    }
+  }
+}
+
+spec fn is_bare(patches: Grid<Patch>, side: Side, spot: Spot) -> Bool {
+  spot.side == side and patches.has(spot.x, spot.y) and patches.at(spot.x, spot.y) is :bare
+}
+
 pub fn Sweater.lay_out(self, side: Side) -> Grid<Patch> {
+  claim @accounts_for(result, side)
+  claim every piece in @puzzle.pieces { @lays_out(result, side, piece, piece.picture.size) }
+
   var patches = grid.filled(sweater_width, sweater_height, Patch.bare)
-  for piece in @puzzle.pieces {
+  for index, piece in @puzzle.pieces {
+    invariant every done in @puzzle.pieces[..index] {
+      @lays_out(patches, side, done, done.picture.size)
+    }
+
+    invariant @accounts_for(patches, side)
+
     for row, stitches in piece.picture {
+      invariant every done in @puzzle.pieces[..index] {
+        @lays_out(patches, side, done, done.picture.size)
+      }
+
+      invariant @lays_out(patches, side, piece, row)
+      invariant @accounts_for(patches, side)
+
       for column, dye in stitches {
+        invariant every done in @puzzle.pieces[..index] {
+          @lays_out(patches, side, done, done.picture.size)
+        }
+
+        invariant @lays_out(patches, side, piece, row)
+        invariant every done in 0..column {
+          not is_bare(patches, side, @pattern.spot(piece.part, row, done))
+        }
+
+        invariant @accounts_for(patches, side)
+
         spot = @pattern.spot(piece.part, row, column)
         if spot.side != side { continue }
         patches.put(
