@@ -17,3 +17,8 @@ pub table Dye | code: u8 {
   dark_rust   | 88
   peach       | 216
 }
+
+// If two dyes looked the same, a folding could look like a piece and still be refused.
+claim every one: Dye {
+  every other: Dye { one == other or one.code != other.code }
+}

@@ -1,5 +1,6 @@
 // Square pixels on a terminal, two to a cell.
 import extra/tui { Frame, Style }
+import ./dye { Dye }
 import ./grid { Grid }
 
 // Each pixel is one of the terminal's 256 colors.
@@ -7,6 +8,8 @@ pub type Pixels = Grid<u8>
 
 // The table that the wool lies on. It's lighter than a sheep's face, so that one shows against it.
 pub const backdrop: u8 = 236
+
+claim every dye: Dye { dye.code != backdrop }
 
 pub fn draw(edit frame: Frame, pixels: Pixels, left: Int, top: Int, zoom: Int = 1) {
   require zoom >= 1, pixels.height * zoom % 2 == 0

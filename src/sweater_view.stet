@@ -1,6 +1,7 @@
 // Draws the sweater, as far as it has been rebuilt.
 import extra/term_ui as ui
 import extra/tui { Frame }
+import ./dye { Dye }
 import ./grid { Grid }
 import ./pattern { Part, Side, sweater_height, sweater_width }
 import ./pixels { Pixels, backdrop }
@@ -11,6 +12,11 @@ table missing_color(part: Part) -> u8 {
   :front_yoke or :back_yoke                => 242
   :front_body or :back_body                => 240
   :left_sleeve or :right_sleeve or :collar => 238
+}
+
+// A missing piece can't be taken for wool, or for the table.
+claim every part: Part {
+  missing_color(part) != backdrop and every dye: Dye { missing_color(part) != dye.code }
 }
 
 // Shows one side as large as it fits, or at half size where it doesn't.

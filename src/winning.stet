@@ -19,7 +19,7 @@ pub fn win(edit game: Game) {
   }
 }
 
-fn turn_dials(edit game: Game, target: Setting) {
+pub fn turn_dials(edit game: Game, target: Setting) {
   proved require target.start <= game.length()
 
   claim game.setting == target and game.sweater == (old game).sweater
