@@ -28,13 +28,11 @@ pub fn dots(frame: Frame) -> Grid<Color> {
   colors
 }
 
-// The number of the color that fills a square of dots, or none if no one color does.
-pub fn square(colors: Grid<Color>, left: Int, top: Int, side: Int) -> u8? {
-  :numbered(code) = colors.at(left, top) else return none
+// The number of the color that fills a square of dots.
+pub fn square(colors: Grid<Color>, left: Int, top: Int, side: Int) -> u8 {
+  :numbered(code) = colors.at(left, top) else panic("the dot at {left}, {top} has no color")
   for y in top..top + side {
-    for x in left..left + side {
-      if colors.at(x, y) != :numbered(code) { return none }
-    }
+    for x in left..left + side { expect colors.at(x, y) == :numbered(code) }
   }
 
   code

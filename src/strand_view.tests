@@ -1,3 +1,9 @@
+import ./app { App }
+import ./dye { Dye }
+import ./fold { Setting, Shape }
+import ./screens
+import ./winning
+
 test "at its own setting, a piece is drawn whole, centered and the right way up" {
   puzzle = Game.new(1).sweater.puzzle
   piece = puzzle.pieces[each(0..7)]
@@ -10,5 +16,159 @@ test "at its own setting, a piece is drawn whole, centered and the right way up"
         + if is_turned { stitches.size - 1 - column } else { column }
       expect drawn.at(x, rows_above_start - 1 - row) == dye.code
     }
+  }
+}
+
+// A row of the model below: the color at each column of the folding, which may be off its edge.
+type ModelRow = Map<Int, Dye>
+
+// Lays the strand down a stitch at a time. It's a model, so it mustn't call fold or meter.
+fn model_rows(strand: [Dye], setting: Setting, count: Int) -> List<ModelRow> {
+  Shape { width, ribbing, taper } = setting.shape
+  var rows = List<ModelRow>(), unit = Int(setting.start), left = (36 - width) / 2
+  var right = left + width - 1
+  for index in 0..count {
+    if taper > 0 and index > ribbing and (index - ribbing) % taper == 0 {
+      left -= 1
+      right += 1
+    }
+
+    var row = Map<Int, Dye>()
+    for along in 0..=right - left {
+      x = if index % 2 == 0 { left + along } else { right - along }
+      if strand.get(unit) is some(dye) { row[x] = dye }
+      unit += if index < ribbing { 2 } else { 1 }
+    }
+
+    rows.push(row)
+  }
+
+  rows
+}
+
+fn model_percent(rows: [ModelRow]) -> Int? {
+  var same = 0, pairs = 0
+  for index in 1..rows.size {
+    for x, dye in rows[index] {
+      under = rows[index - 1].get(x) else continue
+      pairs += 1
+      if dye == under { same += 1 }
+    }
+  }
+
+  if pairs == 0 { none } else { 100 * same / pairs }
+}
+
+// The color that a column shows, from whichever side the folding faces.
+fn model_color(game: Game, row: ModelRow, x: Int) -> u8 {
+  last = 35 - game.setting.shape.width % 2
+  row.get(if game.is_turned { last - x } else { x })?.code else backdrop
+}
+
+// `start_line` is the line that says "first row".
+table Window           | size: (Int, Int) | zoom: Int | start_line: Int | rows: Int {
+  smallest             | (80, 24)         | 1         | 19              | 30
+  too_narrow_to_double | (118, 35)        | 1         | 30              | 52
+  too_short_to_double  | (119, 34)        | 1         | 29              | 50
+  doubled              | (119, 35)        | 2         | 28              | 24
+  tripled              | (170, 51)        | 3         | 42              | 24
+}
+
+// Compares the stitches, the lamps and the meter on the screen with the model's.
+fn check_folding(app: App, window: Window) {
+  (game, zoom) = (app.game, window.zoom)
+  frame = screens.draw(app, window.size)
+  (dots, lines) = (screens.dots(frame), frame.text().lines().map(line => Text(line)))
+  expect lines[window.start_line].starts_with("╌╌ first row ▲ ╌")
+
+  rows = model_rows(game.sweater.puzzle.strand, game.setting, window.rows)
+  for index, row in rows {
+    top = 2 * window.start_line - (index + 1) * zoom
+    percent = model_percent(rows[max(index - 1, 0)..=index])
+    lamp = percent.map(lamp_color) else backdrop
+    expect List.filled_by(39, x => screens.square(dots, x * zoom, top, zoom))
+      == List.filled_by(36, x => model_color(game, row, x)) + [backdrop, lamp, lamp]
+  }
+
+  if model_percent(rows[..14]) is some(percent) {
+    expect lines[8].contains("Hint     {percent}%")
+    expect lines[8].count("█") == 25 * percent / 100
+  } else {
+    expect lines[8].contains("Hint     no rows to compare")
+  }
+}
+
+fn folded_at(seed: u32, setting: Setting, is_turned: Bool = false) -> App {
+  var app = App.new(seed)
+  if is_turned { app.apply(:scroll(1)) }
+  winning.turn_dials(edit app.game, Setting {
+    ..setting,
+    start: setting.start % (app.game.length() + 1),
+  })
+
+  expect app.game.is_turned == is_turned
+  app
+}
+
+test "the stitches, the lamps and the meter are the model's" (
+  seed: u32,
+  setting: Setting,
+  is_turned: Bool,
+  window: Window,
+) {
+  check_folding(folded_at(seed, setting, is_turned), window)
+}
+
+test "the screen matches the model when a piece is in focus" {
+  piece = Game.new(1).sweater.puzzle.pieces[each(0..7)]
+  check_folding(folded_at(1, piece.knitted_as, each(false, true)), each(Window.all))
+}
+
+test "the screen matches the model where the strand runs out, or a row is too wide to fit" {
+  start = Game.new(1).length() - each(0, 1, 35, 36, 100, 2000)
+  shape = each(
+    Shape { width: 4 },
+    Shape { width: 35, taper: 1 },
+    Shape { width: 36, ribbing: 1, taper: 1 },
+  )
+  check_folding(folded_at(1, Setting { start, shape }, each(false, true)), :smallest)
+}
+
+test lamp_color {
+  0   => 238
+  39  => 238
+  40  => 58
+  49  => 58
+  50  => 136
+  59  => 136
+  60  => 178
+  69  => 178
+  70  => 226
+  100 => 226
+}
+
+test "up to four plain rows under the first lead into it" {
+  width = each(23, 24)
+  start = each(0, width - 1, width, 2 * width + 1, 3 * width, 4 * width, 1000)
+  shape = Shape { width, ribbing: 2, taper: 1 }
+  app = folded_at(1, Setting { start, shape }, each(false, true))
+  window = each(Window.smallest, Window.tripled)
+  (dots, zoom) = (screens.dots(screens.draw(app, window.size)), window.zoom)
+
+  // Followed backward from the start, the strand begins at the left and turns at each edge.
+  var unit = start
+  for depth in 0..4 {
+    var row = Map<Int, Dye>()
+    if unit >= width {
+      for along in 0..width {
+        unit -= 1
+        x = if depth % 2 == 0 { along } else { width - 1 - along }
+        row[(36 - width) / 2 + x] = app.game.sweater.puzzle.strand[unit]
+      }
+    }
+
+    top = 2 * (window.start_line + 1) + depth * zoom
+    expect List.filled_by(36, x => screens.square(dots, x * zoom, top, zoom))
+      == List.filled_by(36, x => model_color(app.game, row, x))
   }
 }
