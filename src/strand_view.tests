@@ -172,3 +172,46 @@ test "up to four plain rows under the first lead into it" {
       == List.filled_by(36, x => model_color(app.game, row, x))
   }
 }
+
+test "the straight strand runs from left to right, with its marker under the start" {
+  strand = Game.new(1).sweater.puzzle.strand
+  start = each(0, 5, 1000, strand.size - 5, strand.size)
+  frame =
+    screens.draw(folded_at(1, Setting { start, shape: Shape { width: 24 } }, each(false, true)))
+  expect frame.text().lines()[3] == " ".repeat(18) + "▲"
+
+  dots = screens.dots(frame)
+  for x in 0..80 {
+    if strand.get(start - 18 + x) is some(dye) {
+      expect dots.at(x, 5) == :numbered(dye.code)
+    } else {
+      expect dots.at(x, 5) == :usual
+    }
+  }
+}
+
+fn map_line(app: App) -> Text { screens.draw(app).text().lines()[1] }
+
+test "the map shows the player's place, and gives away no piece" {
+  var app = App.new(1)
+  (start, column) = each((0, 0), (app.game.length() / 2, 39), (app.game.length(), 79))
+  winning.turn_dials(edit app.game, Setting { start, shape: Shape { width: 24 } })
+  expect map_line(app) == "─".repeat(column) + "◆" + "─".repeat(79 - column)
+}
+
+test "the map marks the stretches that are pinned, and no others" (
+  seed: u32,
+  is_chosen: [Bool; 7],
+) {
+  var app = App.new(seed), expected = List.filled(80, "─")
+  for index, piece in copy app.game.sweater.puzzle.pieces {
+    if not is_chosen[index] { continue }
+    winning.turn_dials(edit app.game, piece.knitted_as)
+    expect app.game.pin() == :pinned(index)
+    for unit in piece.knitted_as.start..=piece.end { expected[79 * unit / app.game.length()] = "━" }
+  }
+
+  app.apply(:to_first)
+  expected[0] = "◆"
+  expect map_line(app) == expected.join("")
+}
