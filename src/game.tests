@@ -29,6 +29,26 @@ test "scrolling moves by whole rows, of twice the yarn in ribbing" {
   expect after([:rib(1), :scroll(1)]).setting.start == 48
 }
 
+test "scrolling stops short of the strand's end, to stay on a whole row" {
+  expect after([:to_last, :slide(-5), :scroll(10)]).setting.start == Game.new(1).length() - 5
+}
+
+test "the rows above any ribbing face the same way after a scroll" (
+  width: fold.Width,
+  ribbing: fold.Ribbing,
+  is_turned: Bool,
+  rows: i8,
+) {
+  setting = Setting { start: 1000, shape: Shape { width, ribbing } }
+  first = Game { ..Game.new(1), setting, is_turned }
+  var scrolled = copy first
+  scrolled.apply(:scroll(rows))
+  (earlier, later) = if rows < 0 { (scrolled, first) } else { (first, scrolled) }
+  same_row = ribbing + (later.setting.start - earlier.setting.start) / width
+  expect seen(later, later.rows(ribbing + 1)[ribbing])
+    == seen(earlier, earlier.rows(same_row + 1)[same_row])
+}
+
 test "the picture holds still as it scrolls, above the start and below it" {
   rows = each(1..=4)
   first = after([])

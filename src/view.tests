@@ -1,6 +1,8 @@
 // A Session runs the view with no terminal.
 import ./app { Dialog, Screen }
-import ./player { down, end, keys_for, left, page_down, page_up, right, up }
+import ./fold { Setting }
+import ./player { down, end, home, keys_for, left, page_down, page_up, right, up }
+import ./winning
 
 fn render(edit session: ui.Session, edit app: App) -> tui.Frame {
   session.render((edit provider) => with ui.View = edit provider { show(edit app) })
@@ -33,6 +35,25 @@ test "the keys turn the dials" {
   expect screen_after("rt0") == screen_after("")
 }
 
+test "Home and End go to the strand's first and last row" {
+  expect screen_after(end).contains("Start    5,808 of 5,832")
+  expect screen_after(end + home) == screen_after("")
+}
+
+test "the keys reach any setting from any other" (first: Setting, second: Setting) {
+  var app = started()
+  for setting in [first, second] {
+    target = Setting { ..setting, start: setting.start % (app.game.length() + 1) }
+    _ = press(edit app, keys_for(target))
+    expect app.game.setting == target
+  }
+}
+
+test "the dials don't turn while the sweater or the help hides them" {
+  keys = each(up, right, end, "+", "r", "t")
+  expect screen_after(each("\t", "?") + keys + "\r") == screen_after("")
+}
+
 test "the meter has no reading on the strand's last row" {
   expect screen_after(end).contains("no rows to compare")
 }
@@ -40,6 +61,7 @@ test "the meter has no reading on the strand's last row" {
 test "a wrong pin is explained until the next move" {
   expect screen_after("\r").contains("No piece") and screen_after("\r").contains("0 of 7 pinned")
   expect not screen_after("\r+").contains("No piece")
+  expect not screen_after("\r\t").contains("No piece")
 }
 
 test "each piece can be reached and pinned with the keys" {
@@ -52,7 +74,24 @@ test "a pin shows its side of the sweater, which can be turned over" {
   screen = press(edit app, keys_to_pin(back_yoke else panic("there's no back yoke")))
   expect screen.contains("That's the back yoke!") and screen.contains("The back")
   expect press(edit app, " ").contains("The front")
+  expect press(edit app, " ").contains("The back")
   expect press(edit app, "\t").contains("Width")
+}
+
+test "Tab shows the sweater, and the key that leaves it pins nothing" {
+  in_focus = keys_for(started().game.sweater.puzzle.pieces[0].knitted_as)
+  expect screen_after(in_focus + "\t").contains("The front")
+  expect screen_after(in_focus + "\t" + each("\t", "\r", "\x1b")) == screen_after(in_focus)
+}
+
+test "a piece can be pinned from either side" {
+  var app = started()
+  is_turned = each(false, true)
+  if is_turned { _ = press(edit app, up) }
+  piece = app.game.sweater.puzzle.pieces[each(0..7)]
+  winning.turn_dials(edit app.game, piece.knitted_as)
+  expect app.game.is_turned == is_turned
+  expect press(edit app, "\r").contains("That's the {piece.part.name.replace("_", " ")}!")
 }
 
 test "a piece counts only once" {
@@ -80,7 +119,7 @@ test "a window that's too small says so" {
 
 test "the help fits the screen, and the Enter that closes it pins nothing" {
   expect help.lines().all(line => screen_after("?").contains(line))
-  expect screen_after("?\r") == screen_after("")
+  expect screen_after("?" + each("\r", "?", "\x1b")) == screen_after("")
 }
 
 fn quits_after(keys: Str) -> Bool {
@@ -93,4 +132,19 @@ fn quits_after(keys: Str) -> Bool {
 test "q asks first if pins would be lost" {
   expect quits_after("q") and quits_after(keys_to_pin(0) + "qy")
   expect not quits_after(keys_to_pin(0) + each("q", "qny", "?q"))
+}
+
+test "declining to quit goes back to the game as it was" {
+  expect screen_after(keys_to_pin(0) + "q").contains("Your pins won't be kept")
+  expect screen_after(keys_to_pin(0) + "q" + each("n", "\x1b")) == screen_after(keys_to_pin(0))
+}
+
+test "q doesn't ask once the sweater is whole, or from the opening help" {
+  expect quits_after(List.filled_by(7, piece => keys_to_pin(piece)).join("\t") + "q")
+  expect quits_after("?q")
+}
+
+test "the title names the seed, so that a sweater can be played again" {
+  var app = App.new(98_765)
+  expect press(edit app, "").contains("seed 98765 ")
 }
