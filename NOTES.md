@@ -14,6 +14,7 @@
 
 ## Other rules
 - A pin judges only as many rows as the piece has. Whatever lies above them doesn't matter.
+- A sleeve's cuff can have the collar's picture, and then pins the collar. If a folding shows two pieces that aren't pinned, the taller is pinned.
 - After a pin, the start moves to the end of that piece, and the ribbing and taper are cleared.
 - The front yoke is always first on the strand. The other pieces are shuffled, with scrap yarn between them.
 - The width runs from 4 to 36, and the ribbing and the taper up to 8. A row that tapers out past 36 stitches is cropped on the screen, and no piece is that wide.

@@ -2,7 +2,7 @@
 import ./dye { Dye }
 import ./fold { Row, Setting, Shape, max_ribbing, max_taper, max_width, min_width }
 import ./knitting { shows }
-import ./puzzle { Piece, PinResult, keeps_progress }
+import ./puzzle { Piece, PinResult, keeps_progress, shows_none_taller }
 import ./sweater { Sweater }
 
 const first_width = 24
@@ -81,6 +81,10 @@ pub fn Game.pin(edit self) -> PinResult {
     found < before.pieces.size
       and shows(before.strand, old @setting, before.pieces[found].picture)
       and before.pieces[found].is_pinned == (result is :already_pinned(_))
+  }
+
+  claim if result is :pinned(found) {
+    shows_none_taller(before, old @setting, before.pieces[found])
   }
 
   claim if result is :pinned(found) {

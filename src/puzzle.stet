@@ -61,6 +61,8 @@ pub fn Puzzle.pin(edit self, setting: Setting) -> PinResult {
       and not (old @pieces)[found].is_pinned
   }
 
+  claim if result is :pinned(found) { shows_none_taller(old self, setting, @pieces[found]) }
+
   // A refusal gives the true reason.
   claim (result is :no_match)
     == every piece in old @pieces { not shows(@strand, setting, piece.picture) }
@@ -76,8 +78,8 @@ pub fn Puzzle.pin(edit self, setting: Setting) -> PinResult {
     @pieces[index] == Piece { ..before, is_pinned: before.is_pinned or result == :pinned(index) }
   }
 
-  found = @pieces.find_where(piece => not piece.is_pinned and @is_restored(piece, setting)) else {
-    repeated = @pieces.find_where(piece => @is_restored(piece, setting)) else return :no_match
+  found = @tallest_shown(setting, is_pinned: false) else {
+    repeated = @tallest_shown(setting, is_pinned: true) else return :no_match
     return :already_pinned(repeated)
   }
 
@@ -85,8 +87,26 @@ pub fn Puzzle.pin(edit self, setting: Setting) -> PinResult {
   :pinned(found)
 }
 
-fn Puzzle.is_restored(self, piece: Piece, setting: Setting) -> Bool {
-  knitting.restores(@strand, setting, piece.picture)
+// The folding shows no unpinned piece that's taller than this one.
+pub spec fn shows_none_taller(puzzle: Puzzle, setting: Setting, chosen: Piece) -> Bool {
+  every piece in puzzle.pieces {
+    if not piece.is_pinned and shows(puzzle.strand, setting, piece.picture) {
+      piece.picture.size <= chosen.picture.size
+    }
+  }
+}
+
+// A sleeve's cuff can look just like the collar. A player who has the whole sleeve in focus means
+// the sleeve.
+fn Puzzle.tallest_shown(self, setting: Setting, is_pinned: Bool) -> Size? {
+  var tallest: Size? = none
+  for index, piece in @pieces {
+    if piece.is_pinned != is_pinned { continue }
+    if tallest is some(best) and @pieces[best].picture.size >= piece.picture.size { continue }
+    if knitting.restores(@strand, setting, piece.picture) { tallest = index }
+  }
+
+  tallest
 }
 
 pub fn Puzzle.pinned_count(self) -> Int { @pieces.count(piece => piece.is_pinned) }

@@ -49,3 +49,12 @@ test "two pieces that look alike can both be pinned" {
   expect puzzle.pin(yoke) == :pinned(0)
   expect puzzle.pin(yoke) == :pinned(2)
 }
+
+test "a folding that shows two pieces pins the taller first" {
+  var puzzle = small_puzzle()
+  puzzle.add_piece(:left_sleeve, collar.shape, [yarn("ijkl"), yarn("ijka"), yarn("bcde")])
+  sleeve = puzzle.pieces[2].knitted_as
+  expect puzzle.pin(sleeve) == :pinned(2)
+  expect puzzle.pin(sleeve) == :pinned(1)
+  expect puzzle.pin(sleeve) == :already_pinned(2)
+}

@@ -34,6 +34,20 @@ fn check_rebuilt(seed: u32, side: Side) {
   }
 }
 
+test "any piece can be the first to be pinned" (seed: u32) { check_pinned_first(seed) }
+
+test "a sleeve isn't taken for the collar that its cuff looks like" {
+  check_pinned_first(each(3, 41, 73, 149))
+}
+
+fn check_pinned_first(seed: u32) {
+  unpinned = unraveled(seed).puzzle
+  for index, piece in unpinned.pieces {
+    var puzzle = copy unpinned
+    expect puzzle.pin(piece.knitted_as) == :pinned(index)
+  }
+}
+
 test "only a pinned piece shows on the sweater" {
   var sweater = unraveled(1)
   expect sweater.lay_out(:front).at(39, 10) == :missing(:front_yoke)

@@ -2,7 +2,6 @@
 // call it. It makes only the moves that have a key.
 import ./fold { Setting }
 import ./game { Game }
-import ./puzzle { keeps_progress }
 
 // It works from any position, so no move or pin can leave the player stuck.
 pub fn win(edit game: Game) {
@@ -10,11 +9,11 @@ pub fn win(edit game: Game) {
   claim never panics
   claim terminates
 
-  for index in 0..game.sweater.puzzle.pieces.size {
-    invariant keeps_progress((old game).sweater.puzzle, game.sweater.puzzle)
-    invariant every done in 0..index { game.sweater.puzzle.pieces[done].is_pinned }
+  loop {
+    decreases game.sweater.puzzle.pieces.count(piece => not piece.is_pinned)
 
-    turn_dials(edit game, game.sweater.puzzle.pieces[index].knitted_as)
+    next = game.sweater.puzzle.pieces.first_where(piece => not piece.is_pinned) else return
+    turn_dials(edit game, next.knitted_as)
     _ = game.pin()
   }
 }
