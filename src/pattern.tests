@@ -34,3 +34,25 @@ test "the pieces fit together, with no overlap and no gap at a seam" (seed: u32)
     for y in 0..sweater_height { expect covered.has(Spot { side, x: sweater_width / 2, y }) }
   }
 }
+
+test "the left sleeve is on the wearer's left" (seed: u32) {
+  pattern = pattern_for(seed)
+  for column in 0..pattern.cut(:left_sleeve).shape.width {
+    spot = pattern.spot(:left_sleeve, 0, column)
+    expect (spot.x > sweater_width / 2) == (spot.side is :front)
+  }
+}
+
+test "a yoke or a body lies on the sweater as it was seen when folded" (seed: u32) {
+  pattern = pattern_for(seed)
+  for part in [Part.front_yoke, :front_body, :back_yoke, :back_body] {
+    (cut, corner) = (pattern.cut(part), pattern.spot(part, 0, 0))
+    expect part.title.starts_with(corner.side.name)
+    for row in 0..cut.rows {
+      for column in 0..cut.shape.width {
+        expect pattern.spot(part, row, column)
+          == Spot { ..corner, x: corner.x + column, y: corner.y - row }
+      }
+    }
+  }
+}

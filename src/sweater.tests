@@ -6,11 +6,43 @@ test "a seed always gives the same strand, and another seed a different one" {
   expect unraveled(1).puzzle.strand != unraveled(2).puzzle.strand
 }
 
+test "the front yoke comes first, and there's scrap on both sides of every piece" (seed: u32) {
+  puzzle = unraveled(seed).puzzle
+  expect puzzle.pieces[0].part is :front_yoke
+
+  var end = 0
+  for piece in puzzle.pieces {
+    expect piece.knitted_as.start > end
+    end = piece.end
+  }
+
+  expect puzzle.strand.size > end
+}
+
+test "any other piece can come second" {
+  seconds = List.filled_by(40, seed => unraveled(u32(seed)).puzzle.pieces[1].part)
+  expect Set.of(seconds).size == 6
+}
+
 test "pinning every piece rebuilds the painting, with no sheep cut off" (seed: u32, side: Side) {
   check_rebuilt(seed, side)
 }
 
 test "a hoof stays on the narrowest sleeve" { check_rebuilt(each(186, 1411), each(Side.all)) }
+
+fn ribbed_spots(design: Pattern) -> Map<Spot, Dye> {
+  var ribs = Map<Spot, Dye>()
+  for part in Part.all {
+    shape = design.cut(part).shape
+    for row in 0..shape.ribbing {
+      for column in 0..shape.width {
+        ribs[design.spot(part, row, column)] = rib_stripes[column % 3]
+      }
+    }
+  }
+
+  ribs
+}
 
 fn check_rebuilt(seed: u32, side: Side) {
   var sweater = unraveled(seed), rng = random.new(seed)
@@ -20,13 +52,15 @@ fn check_rebuilt(seed: u32, side: Side) {
     expect sweater.puzzle.pin(piece.knitted_as) == :pinned(index)
   }
 
-  patches = sweater.lay_out(side)
+  (patches, ribs) = (sweater.lay_out(side), ribbed_spots(sweater.pattern))
   for y in 0..sweater_height {
     for x in 0..sweater_width {
       painted = if side is :front { original.front.at(x, y) } else { original.back.at(x, y) }
-      is_sheep = painted is :fleece | :curl | :soot
+      is_sheep = painted is :fleece | :curl | :soot | :wood
+      rib = ribs.get(Spot { side, x, y })
+      expect rib is none or not is_sheep
       match patches.at(x, y) {
-        :stitch(dye) => expect dye == painted or (rib_stripes.has(dye) and not is_sheep)
+        :stitch(dye) => expect dye == (rib else painted)
         :bare => expect not is_sheep
         :missing(part) => panic("the {part.title} is missing")
       }
