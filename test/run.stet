@@ -6,6 +6,7 @@ import net
 import settings
 import tasks
 import extra/tui
+import /src/dye { Dye }
 
 // Plays the program's output on `screen`, which is a terminal emulator, until that shows `text`.
 fn wait_for(terminal: net.Conn, edit screen: tui.Pane, text: Str) {
@@ -38,6 +39,14 @@ fn main() {
   wait_for(terminal, edit screen, "24 stitches")
   terminal.add("+".bytes)
   wait_for(terminal, edit screen, "25 stitches")
+
+  // Every sweater has grass near the start of its strand.
+  if not screen.frame(0)
+      .runs()
+      .any(runs => runs.any(run => run.style.color == :numbered(Dye.grass.code))) {
+    panic("the wool's colors didn't reach the terminal")
+  }
+
   terminal.add("q".bytes)
 
   // Read to the end, since it can't end while the terminal's buffer is full.
