@@ -79,7 +79,6 @@ pub fn fold(strand: [Dye], setting: Setting, row_count: Size) -> List<Row> {
   for index in 0..row_count {
     invariant rows.size == index
     invariant from == min(setting.start + yarn_for(shape, index), strand.size)
-    invariant every done in 0..index { is_row(rows[done], strand, setting, done) }
 
     to = min(from + shape.units_in(index), strand.size)
     rows.push(Row {

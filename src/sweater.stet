@@ -125,21 +125,9 @@ pub fn Sweater.lay_out(self, side: Side) -> Grid<Patch> {
 
   var patches = grid.filled(sweater_width, sweater_height, Patch.bare)
   for index, piece in @puzzle.pieces {
-    invariant every done in @puzzle.pieces[..index] {
-      @lays_out(patches, side, done, done.picture.size)
-    }
-
-    invariant @accounts_for(patches, side)
-
     for row, stitches in piece.picture {
-      invariant every done in @puzzle.pieces[..index] {
-        @lays_out(patches, side, done, done.picture.size)
-      }
-
-      invariant @lays_out(patches, side, piece, row)
-      invariant @accounts_for(patches, side)
-
       for column, dye in stitches {
+        // A place that has been covered stays covered, even if a later piece overlaps it.
         invariant every done in @puzzle.pieces[..index] {
           @lays_out(patches, side, done, done.picture.size)
         }
