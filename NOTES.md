@@ -3,6 +3,7 @@
 ## Open questions
 - The spec doesn't say how ribbing takes its extra yarn. Here a ribbed stitch takes two units, and shows the first.
 - It doesn't ask for saved games, so there are none. A seed brings back the same sweater, unpinned.
+- For about 7% of seeds, a sleeve's cuff has the collar's picture. The spec accepts any setting that gives the same picture, so that cuff pins the collar too. Should the two always differ? That would change those seeds' sweaters.
 
 ## Rules that must always hold
 1. However I fold the strand, its units stay in order, and none is lost or repeated.
@@ -14,11 +15,12 @@
 
 ## Other rules
 - A pin judges only as many rows as the piece has. Whatever lies above them doesn't matter.
-- A sleeve's cuff can have the collar's picture, and then pins the collar. If a folding shows two pieces that aren't pinned, the taller is pinned.
+- If a folding shows two pieces that aren't pinned, the taller is pinned.
 - After a pin, the start moves to the end of that piece, and the ribbing and taper are cleared.
 - The front yoke is always first on the strand. The other pieces are shuffled, with scrap yarn between them.
 - The width runs from 4 to 36, and the ribbing and the taper up to 8. A row that tapers out past 36 stitches is cropped on the screen, and no piece is that wide.
-- Scrolling keeps the picture facing the same way, so a piece may be seen, and pinned, from its wrong side, as its mirror image.
+- Scrolling keeps the picture facing the same way, so a piece may be seen, and pinned, from its wrong side, as its mirror image. Ribbed rows are the exception: they take twice the yarn, so they flip with each row scrolled while the rows above them hold still.
+- The first row has no lamp, and neither do the rows under it.
 - A sleeve or the collar is a tube, so its one stretch of yarn fills in both sides of the sweater.
 - Quitting asks first if some pieces are pinned, but not all.
 - With no terminal, or one without color, the program says so and exits with 1.

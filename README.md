@@ -26,14 +26,18 @@ Rows go from the bottom up, as on a knitting chart. Bring a piece into focus wit
 At the right width you see a double image, and at the right start it joins. The hint meter is the share of stitches in the lowest 14 rows that match the stitch under them, and the lamp beside each row shows the same for that row alone. A sheep doesn't match the grass under it, so a sharp piece reads about 65%. The collar is only four rows tall, so go by its lamps.
 
 ## What's proved
-These hold for every call that returns. Indexes and arithmetic are checked at run time.
-- Folded rows, pulled straight, are exactly the stretch of strand that was folded. No move or pin changes the strand.
-- Every piece has a setting, within the dials' ranges, that restores it stitch for stitch.
-- A pin succeeds exactly when the folding gives the picture of a piece that isn't pinned yet, whatever the setting.
-- A refused pin changes nothing, and no move or pin unpins a piece.
-- The meter's counts are exactly the stitches that sit on another in the row below, and those that match it.
+These hold for every call that returns. No move can panic. Elsewhere, indexes and arithmetic are checked at run time.
+- The rows that the game gives the screen and the meter are the strand, folded at your setting. Pulled straight, they're exactly the stretch that was folded. The rows under the start are the yarn just before it.
+- Every seed gives all seven pieces, each with the shape and height that its pattern says, and none pinned.
+- Every piece has a setting, within the dials' ranges, that restores it stitch for stitch. From any position, moves and pins can finish the sweater. Which key makes which move is only tested.
+- A pin succeeds exactly when the folding gives the picture of a piece that isn't pinned yet, whatever the setting. It pins that piece and no other, or the taller if there are two.
+- A refused pin leaves the game as it was. No key, on any screen, changes the strand or unpins a piece.
+- The meter's counts are exactly the stitches that sit on another in the row below, and those that match it. Its percentage is the share that match, rounded down. Which rows it's given is only tested.
+- When the sweater is laid out, each stitch is a pinned piece's, in the place that the pattern gives it. Only an unpinned piece is marked as missing, and no stitch's place on the table is left bare. That those places fit together, and on the table, is only tested.
+- In 256 colors, no dye has the color of another, of the table or of a missing piece.
 
 ## What's only tested
-- The keys, and what's drawn on the screen, including the meter's percentage and which rows it's given.
-- That each piece has its own shape, and that together they rebuild the painting with no sheep cut off.
-- That a piece's rows, taken all together, agree better at its own setting than at a wrong one whose start, width, ribbing or taper is off by one. That's not promised of the 14 rows on the meter, or of scrolling by a row, which for a rare seed agrees as well.
+- What each key does, the dialogs and the messages, and starting and stopping on a terminal.
+- What's drawn. Tests read the colors back from the screen. They compare the folding, its lamps and the 14-row meter with a separate model that knows only the strand and the setting, at five window sizes. They also check the map, the straight strand, and the sweater from half size to triple size. Nothing checks how it looks in fewer than 256 colors.
+- On a sample of seeds, that each piece has its own shape, that its own setting pins it and not another piece, and that together they rebuild the painting with every sheep whole.
+- On a sample of seeds, that a piece's rows, taken all together, agree better at its own setting than at a wrong one whose start, width, ribbing or taper is off by one. That's not promised of the 14 rows on the meter, or of scrolling by a row, which for a rare seed agrees as well.
