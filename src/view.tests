@@ -41,6 +41,7 @@ test "Home and End go to the strand's first and last row" {
 }
 
 test "the keys reach any setting from any other" (first: Setting, second: Setting) {
+  set_time_limit(120s)  // Each run types a few hundred keys, and the view runs after every one.
   var app = started()
   for setting in [first, second] {
     target = Setting { ..setting, start: setting.start % (app.game.length() + 1) }
