@@ -1,6 +1,6 @@
 // A Session runs the view with no terminal.
 import ./app { Dialog, Screen }
-import ./fold { Setting }
+import ./fold { Setting, Shape }
 import ./player { down, end, home, keys_for, left, page_down, page_up, right, up }
 import ./winning
 
@@ -98,6 +98,16 @@ test "a piece can be pinned from either side" {
 test "a piece counts only once" {
   screen = screen_after(keys_to_pin(0) + "\t" + keys_to_pin(0))
   expect screen.contains("already pinned the front yoke") and screen.contains("1 of 7 pinned")
+}
+
+test "a cuff isn't taken for the collar while its sleeve's taper is still to be set" {
+  var app = App.new(41)
+  sleeve = app.game.sweater.puzzle.pieces.first_where(piece => piece.knitted_as.shape.taper == 4)
+    else panic("there's no such sleeve")
+  cuff = Setting { ..sleeve.knitted_as, shape: Shape { ..sleeve.knitted_as.shape, taper: 0 } }
+  _ = press(edit app, keys_for(cuff) + "\r")
+  expect app.notice.starts_with("No piece")
+  expect app.game.setting == cuff
 }
 
 test "the last pin, and no earlier one, brings the flock home" {
