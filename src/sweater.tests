@@ -82,6 +82,42 @@ fn check_pinned_first(seed: u32) {
   }
 }
 
+// The starts from which some folding shows the picture. Its outline settles the width and taper.
+fn starts_showing(strand: [Dye], shape: Shape, picture: Picture) -> List<Int> {
+  first_row: Picture = [picture[0]]
+  List.filled_by(strand.size, start => start).filter(start => {
+    // Nearly every start fails on the first row, which is either ribbed or plain.
+    is_shown_with_ribbing(strand, Setting { start, shape }, first_row, up_to: 1)
+      and is_shown_with_ribbing(strand, Setting { start, shape }, picture, up_to: fold.max_ribbing)
+  })
+}
+
+fn is_shown_with_ribbing(
+  strand: [Dye],
+  setting: Setting,
+  picture: Picture,
+  up_to: fold.Ribbing,
+) -> Bool {
+  for ribbing in 0..=up_to {
+    ribbed = Setting { ..setting, shape: Shape { ..setting.shape, ribbing } }
+    if knitting.restores(strand, ribbed, picture) { return true }
+  }
+
+  false
+}
+
+test "a piece shows only on its own stretch of the strand" (seed: u32) {
+  set_time_limit(120s)  // Each run looks for every piece from every start.
+  puzzle = unraveled(seed).puzzle
+  for piece in puzzle.pieces {
+    Setting { start, shape } = piece.knitted_as
+
+    // The collar is all doubled yarn, so it looks the same from one unit later.
+    expected: List<Int> = if piece.part is :collar { [start, start + 1] } else { [start] }
+    expect starts_showing(puzzle.strand, shape, piece.picture) == expected
+  }
+}
+
 test "only a pinned piece shows on the sweater" {
   var sweater = unraveled(1)
   expect sweater.lay_out(:front).at(39, 10) == :missing(:front_yoke)
