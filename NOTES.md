@@ -3,7 +3,6 @@
 ## Open questions
 - The spec doesn't say how ribbing takes its extra yarn. Here a ribbed stitch takes two units, and shows the first.
 - It doesn't ask for saved games, so there are none. A seed brings back the same sweater, unpinned.
-- For about 7% of seeds, a sleeve's cuff has the collar's picture. The spec accepts any setting that gives the same picture, so that cuff pins the collar too. Should the two always differ? That would change those seeds' sweaters.
 
 ## Rules that must always hold
 1. However I fold the strand, its units stay in order, and none is lost or repeated.

@@ -45,13 +45,12 @@ pub type Pattern {
 pub fn Pattern.new(edit rng: Rng) -> Pattern {
   widths = rng.sample([28, 29, 30, 31, 32], 2)
   tapers = rng.sample([2, 3, 4], 2)
-  Pattern {
-    front: random_torso(edit rng, widths[0]),
-    back: random_torso(edit rng, widths[1]),
-    left_sleeve: random_sleeve(edit rng, tapers[0]),
-    right_sleeve: random_sleeve(edit rng, tapers[1]),
-    collar_width: 2 * rng.between(11, 13),
-  }
+  front = random_torso(edit rng, widths[0])
+  back = random_torso(edit rng, widths[1])
+  left_sleeve = random_sleeve(edit rng, tapers[0])
+  right_sleeve = random_sleeve(edit rng, tapers[1])
+  collar_width = random_collar_width(edit rng, [left_sleeve, right_sleeve])
+  Pattern { front, back, left_sleeve, right_sleeve, collar_width }
 }
 
 fn random_torso(edit rng: Rng, width: Width) -> Torso {
@@ -61,6 +60,15 @@ fn random_torso(edit rng: Rng, width: Width) -> Torso {
 // A sleeve that widens slowly has a wider cuff, so that the two match roughly at the shoulder.
 fn random_sleeve(edit rng: Rng, taper: Taper) -> Shape {
   Shape { width: 6 + 4 * taper + 2 * rng.below(2), ribbing: rng.between(2, 4), taper }
+}
+
+// All ribbing has the same stripes, so a cuff of the collar's size would be taken for it. No cuff
+// is as wide as the widest collar.
+fn random_collar_width(edit rng: Rng, sleeves: [Shape]) -> Width {
+  widest = 26
+  width = 2 * rng.between(11, widest / 2)
+  is_like_a_cuff = sleeves.any(sleeve => sleeve.width == width and sleeve.ribbing >= collar_rows)
+  if is_like_a_cuff { widest } else { width }
 }
 
 pub fn Pattern.cut(self, part: Part) -> Cut {

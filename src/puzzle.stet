@@ -96,8 +96,7 @@ pub spec fn shows_none_taller(puzzle: Puzzle, setting: Setting, chosen: Piece) -
   }
 }
 
-// A sleeve's cuff can look just like the collar. A player who has the whole sleeve in focus means
-// the sleeve.
+// If one piece looks like the bottom of another, a player who has both in focus means the taller.
 fn Puzzle.tallest_shown(self, setting: Setting, is_pinned: Bool) -> Size? {
   var tallest: Size? = none
   for index, piece in @pieces {

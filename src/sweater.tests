@@ -70,7 +70,7 @@ fn check_rebuilt(seed: u32, side: Side) {
 
 test "any piece can be the first to be pinned" (seed: u32) { check_pinned_first(seed) }
 
-test "a sleeve isn't taken for the collar that its cuff looks like" {
+test "a sleeve isn't taken for the collar, though its cuff is as tall" {
   check_pinned_first(each(3, 41, 73, 149))
 }
 
