@@ -2,7 +2,10 @@
 import sockets { FakeSignals }
 import system { FakeEnv, FakeLog, FakeStdin, FakeStdout }
 import unix { FakeTerminal }
+import extra/tui { Color }
+import ./grid { Grid }
 import ./player { keys_for }
+import ./screens
 
 with Env = FakeEnv { vars: Map.of_pairs([("TERM", "xterm-256color")]), arguments: [] },
   Log = FakeLog.new(),
@@ -57,4 +60,29 @@ test "the sweater that a seed names can be played to the end" {
   Stdin.after(1s, pieces.map(piece => "\r{keys_for(piece.knitted_as)}\r").join(""))
   Stdin.after(1m, "q")
   expect main() == 0 and Stdout.out.contains("home.")
+}
+
+// The colors that a terminal of this kind is left showing by these keys.
+fn dots_on(term: Str, seed: u32, keys: Str) -> Grid<Color> {
+  Env.vars["TERM"] = term
+  Env.arguments = ["--seed", "{seed}"]
+  Stdout.out.clear()
+  Stdin.after(1s, "\r{keys}")
+  Stdin.after(1m, "\x03")
+  expect main() == 130
+
+  leave_full_screen = "\x1b[?1049l"
+  var pane = tui.Pane.new(80, 24, 0)
+  _ = pane.push(Stdout.out.cut_bytes(leave_full_screen).0)
+  screens.dots(pane.frame(0))
+}
+
+test "in 16 colors, ribbing still has three stripes" {
+  run_as_written()
+  collar = App.new(1).game.sweater.puzzle.pieces.first_where(piece => piece.part is :collar)
+    else panic("there's no collar")
+  dots = dots_on("xterm", 1, keys_for(collar.knitted_as))
+
+  // These are in the middle of the first row.
+  expect Set.of([17, 18, 19].map(x => dots.at(x, 37))).size == 3
 }
