@@ -3,6 +3,7 @@ import sockets { FakeSignals }
 import system { FakeEnv, FakeLog, FakeStdin, FakeStdout }
 import unix { FakeTerminal }
 import extra/tui { Color }
+import ./dye { Dye }
 import ./grid { Grid }
 import ./player { keys_for }
 import ./screens
@@ -63,9 +64,9 @@ test "the sweater that a seed names can be played to the end" {
 }
 
 // The colors that a terminal of this kind is left showing by these keys.
-fn dots_on(term: Str, seed: u32, keys: Str) -> Grid<Color> {
+fn dots_on(term: Str, keys: Str) -> Grid<Color> {
   Env.vars["TERM"] = term
-  Env.arguments = ["--seed", "{seed}"]
+  Env.arguments = ["--seed", "1"]
   Stdout.out.clear()
   Stdin.after(1s, "\r{keys}")
   Stdin.after(1m, "\x03")
@@ -81,8 +82,34 @@ test "in 16 colors, ribbing still has three stripes" {
   run_as_written()
   collar = App.new(1).game.sweater.puzzle.pieces.first_where(piece => piece.part is :collar)
     else panic("there's no collar")
-  dots = dots_on("xterm", 1, keys_for(collar.knitted_as))
+  dots = dots_on("xterm", keys_for(collar.knitted_as))
 
   // These are in the middle of the first row.
   expect Set.of([17, 18, 19].map(x => dots.at(x, 37))).size == 3
+}
+
+// In the first `columns`, each dye has one color on the basic terminal, and nothing else has it.
+fn check_dyes_stay_apart(full: Grid<Color>, basic: Grid<Color>, columns: Int) {
+  var pairs = Set<(Color, Color)>()
+  for y in 0..full.height {
+    for x in 0..columns { pairs.add((full.at(x, y), basic.at(x, y))) }
+  }
+
+  wool = pairs.filter(pair => Dye.all.any(dye => pair.0 == :numbered(dye.code)))
+  expect wool.size > 0
+  for (dye, shown) in wool {
+    expect pairs.keys().filter(pair => pair.0 == dye or pair.1 == shown) == [(dye, shown)]
+  }
+}
+
+// The finished sweater's front has all the dyes side by side.
+test "in 16 colors, no dye looks like anything else" {
+  run_as_written()
+  in_focus = App.new(1).game.sweater.puzzle.pieces.map(piece => keys_for(piece.knitted_as))
+  solved = in_focus.join("\r\r") + "\r"
+  sweaters: List<(Text, Int)> = [(solved, 80), (solved + " ", 80), (in_focus[0] + "\r", 80)]
+
+  // Beside a folding are its lamps, which may share a dye's color.
+  (keys, columns) = each(sweaters + in_focus.map(typed => (typed, 36)))
+  check_dyes_stay_apart(dots_on("xterm-256color", keys), dots_on("xterm", keys), columns)
 }
