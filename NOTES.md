@@ -22,4 +22,5 @@
 - The first row has no lamp, and neither do the rows under it.
 - A sleeve or the collar is a tube, so its one stretch of yarn fills in both sides of the sweater.
 - Quitting asks first if some pieces are pinned, but not all.
+- In 16 colors the table is blue, all missing pieces are one gray, and the lamps go from gray through red and yellow to white.
 - With no terminal, or one without color, the program says so and exits with 1.

@@ -6,7 +6,7 @@ Someone painted a flock of sheep on a hand-knit sweater, and someone else unrave
     tmp/main            # a random sweater
     tmp/main --seed 7   # the same sweater each time
 
-It needs a terminal of 80 by 24 with color, and is drawn for 256 colors. A larger window gives larger stitches.
+It needs a terminal of 80 by 24 with color. It looks best in 256 colors, and has bolder dyes for 16. A larger window gives larger stitches.
 
 ## Playing
 Rows go from the bottom up, as on a knitting chart. Bring a piece into focus with its bottom edge on the first row, and press Enter.
@@ -34,10 +34,10 @@ These hold for every call that returns. No move can panic. Elsewhere, indexes an
 - A refused pin leaves the game as it was. No key, on any screen, changes the strand or unpins a piece.
 - The meter's counts are exactly the stitches that sit on another in the row below, and those that match it. Its percentage is the share that match, rounded down. Which rows it's given is only tested.
 - When the sweater is laid out, each stitch is a pinned piece's, in the place that the pattern gives it. Only an unpinned piece is marked as missing, and no stitch's place on the table is left bare. That those places fit together, and on the table, is only tested.
-- In 256 colors, no dye has the color of another, of the table or of a missing piece.
+- In 256 colors and in 16, no dye has the color of another, of the table or of a missing piece. How far apart the 16 look is up to the terminal's theme.
 
 ## What's only tested
 - What each key does, the dialogs and the messages, and starting and stopping on a terminal.
-- What's drawn. Tests read the colors back from the screen. They compare the folding, its lamps and the 14-row meter with a separate model that knows only the strand and the setting, at five window sizes. They also check the map, the straight strand, and the sweater from half size to triple size. Nothing checks how it looks in fewer than 256 colors.
+- What's drawn. Tests read the colors back from the screen. They compare the folding, its lamps and the 14-row meter with a separate model that knows only the strand and the setting, at five window sizes. They also check the map, the straight strand, and the sweater from half size to triple size. In 16 colors, they check only that the dyes stay apart.
 - On a sample of seeds, that each piece has its own shape, that its own setting pins it and not another piece, that no other stretch of the strand pins it, and that together they rebuild the painting with every sheep whole.
 - On a sample of seeds, that a piece's rows, taken all together, agree better at its own setting than at a wrong one whose start, width, ribbing or taper is off by one. That's not promised of the 14 rows on the meter, or of scrolling by a row, which for a rare seed agrees as well.

@@ -1,4 +1,5 @@
 // The state of the interface around a game.
+import colors { ColorSupport }
 import ./game { Game }
 import ./pattern { Part, Side }
 
@@ -8,6 +9,7 @@ pub type Dialog = help | confirm_quit
 pub data App {
   seed: u32,
   game: Game,
+  palette: ColorSupport = :ansi256,
   screen: Screen = :strand,
   side: Side = :front,  // the side of the sweater that faces up
   notice: Text = "",

@@ -37,11 +37,13 @@ fn run_on_screen(edit app: App) -> ui.Ending {
 
 fn main() -> u8 {
   options = cli.read<Options>("sweater") catch e { return cli.report(e) }
-  if Terminal.is_terminal(:output) and terminal.palette(:output) is :plain | :no_color {
+  palette = terminal.palette(:output)
+  if Terminal.is_terminal(:output) and palette is :plain | :no_color {
     return io.report(1, "sweater: the puzzle needs a terminal that shows color")
   }
 
   var app = App.new(options.seed else u32(Random.below(random_seeds)))
+  app.palette = palette
   app.dialog = :help
   ending = run_on_screen(edit app) catch e {
     return io.report(1, "sweater: can't use the terminal: {e}")

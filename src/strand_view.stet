@@ -1,4 +1,5 @@
 // The screen on which the player folds the strand.
+import colors { ColorSupport }
 import extra/term_ui as ui
 import extra/tui { Frame, Style }
 import ./fold { Row, max_width }
@@ -7,6 +8,7 @@ import ./grid
 import ./meter
 import ./pattern { Side }
 import ./pixels { Pixels, backdrop }
+import ./shade { Shade }
 import ./sweater_view
 
 const rows_below_start = 4
@@ -22,9 +24,9 @@ const gap = 2
 
 const muted = Style { dim: true }
 
-pub fn show(game: Game, side: Side) {
+pub fn show(game: Game, side: Side, palette: ColorSupport) {
   ui.canvas(height: :fixed(1), (edit frame) => draw_map(edit frame, game))
-  ui.canvas(height: :fixed(2), (edit frame) => draw_strand(edit frame, game))
+  ui.canvas(height: :fixed(2), (edit frame) => draw_strand(edit frame, palette, game))
   ui.with_size((columns, lines) => ui.row(height: :fill, gap: gap, () => {
     zoom_across = (columns - gap - panel_width) / folding_width
     zoom_down = 2 * (lines - 1) / (rows_above_start + rows_below_start)
@@ -33,14 +35,17 @@ pub fn show(game: Game, side: Side) {
       return ui.text("The window is too small. It needs 80 columns and 24 rows.")
     }
 
-    ui.canvas(:fixed(folding_width * zoom), (edit frame) => draw_folding(edit frame, game, zoom))
+    ui.canvas(
+      :fixed(folding_width * zoom),
+      (edit frame) => draw_folding(edit frame, palette, game, zoom),
+    )
     ui.column(width: :fill, gap: 1, () => {
       ui.column(width: :fixed(panel_width), () => {
         dials(game)
         hint_meter(game.rows(metered_rows))
       })
 
-      sweater_view.show(game.sweater, side)
+      sweater_view.show(game.sweater, side, palette)
     })
   }))
 }
@@ -60,25 +65,25 @@ fn draw_map(edit frame: Frame, game: Game) {
 }
 
 // The strand around the start, pulled straight.
-fn draw_strand(edit frame: Frame, game: Game) {
+fn draw_strand(edit frame: Frame, palette: ColorSupport, game: Game) {
   marker = max_width / 2
   for column in 0..frame.columns {
     dye = game.sweater.puzzle.strand.get(game.setting.start + column - marker) else continue
-    frame.put(column, 0, "▄", Style { color: :numbered(dye.code) })
+    frame.put(column, 0, "▄", Style { color: dye.shade().on(palette) })
   }
 
   frame.put(marker, 1, "▲", Style { color: :yellow })
 }
 
-fn draw_folding(edit frame: Frame, game: Game, zoom: Int) {
+fn draw_folding(edit frame: Frame, palette: ColorSupport, game: Game, zoom: Int) {
   start_line = max(frame.rows - 1 - rows_below_start * zoom / 2, 0)
   pairs_above = start_line / zoom
   above = row_pixels(game.rows(2 * pairs_above), 2 * pairs_above, game.is_turned)
   below = row_pixels(game.rows_before(rows_below_start), rows_below_start, game.is_turned)
-  pixels.draw(edit frame, above, 0, start_line - pairs_above * zoom, zoom)
+  pixels.draw(edit frame, palette, above, 0, start_line - pairs_above * zoom, zoom)
   frame.put(0, start_line, "╌".repeat(max_width * zoom), Style { color: :yellow })
   frame.put(2, start_line, " first row ▲ ", Style { color: :yellow })
-  pixels.draw(edit frame, below, 0, start_line + 1, zoom)
+  pixels.draw(edit frame, palette, below, 0, start_line + 1, zoom)
 }
 
 // The last row is at the top. Beside each is a lamp for its agreement with the row below.
@@ -89,7 +94,7 @@ fn row_pixels(rows: [Row], height: Size, is_turned: Bool) -> Pixels {
     left = (max_width - row.width).floor_div(2)
     for x in 0..max_width {
       dye = row.stitch(if is_turned { row.width - 1 - (x - left) } else { x - left }) else continue
-      picture.put(x, y, dye.code)
+      picture.put(x, y, dye.shade())
     }
 
     if index > 0 and meter.agreement(rows[index - 1], row).percent() is some(percent) {
@@ -100,13 +105,13 @@ fn row_pixels(rows: [Row], height: Size, is_turned: Bool) -> Pixels {
   picture
 }
 
-// From gray to bright gold.
-table lamp_color(percent: Int) -> u8 {
-  0..=39  => 238
-  40..=49 => 58
-  50..=59 => 136
-  60..=69 => 178
-  else    => 226
+// From gray to bright gold. In 16 colors, it heats from gray through red and yellow to white.
+table lamp_color(percent: Int) -> Shade {
+  0..=39  => Shade { code: 238, basic: 8 }
+  40..=49 => Shade { code: 58, basic: 1 }
+  50..=59 => Shade { code: 136, basic: 3 }
+  60..=69 => Shade { code: 178, basic: 11 }
+  else    => Shade { code: 226, basic: 15 }
 }
 
 fn dials(game: Game) {

@@ -14,7 +14,7 @@ test "at its own setting, a piece is drawn whole, centered and the right way up"
     for column, dye in stitches {
       x = (max_width - stitches.size) / 2
         + if is_turned { stitches.size - 1 - column } else { column }
-      expect drawn.at(x, rows_above_start - 1 - row) == dye.code
+      expect drawn.at(x, rows_above_start - 1 - row) == dye.shade()
     }
   }
 }
@@ -62,7 +62,7 @@ fn model_percent(rows: [ModelRow]) -> Int? {
 // The color that a column shows, from whichever side the folding faces.
 fn model_color(game: Game, row: ModelRow, x: Int) -> u8 {
   last = 35 - game.setting.shape.width % 2
-  row.get(if game.is_turned { last - x } else { x })?.code else backdrop
+  row.get(if game.is_turned { last - x } else { x })?.code else backdrop.code
 }
 
 // `start_line` is the line that says "first row".
@@ -85,9 +85,9 @@ fn check_folding(app: App, window: Window) {
   for index, row in rows {
     top = 2 * window.start_line - (index + 1) * zoom
     percent = model_percent(rows[max(index - 1, 0)..=index])
-    lamp = percent.map(lamp_color) else backdrop
+    lamp = (percent.map(lamp_color) else backdrop).code
     expect List.filled_by(39, x => screens.square(dots, x * zoom, top, zoom))
-      == List.filled_by(36, x => model_color(game, row, x)) + [backdrop, lamp, lamp]
+      == List.filled_by(36, x => model_color(game, row, x)) + [backdrop.code, lamp, lamp]
   }
 
   if model_percent(rows[..14]) is some(percent) {
@@ -135,16 +135,16 @@ test "the screen matches the model where the strand runs out, or a row is too wi
 }
 
 test lamp_color {
-  0   => 238
-  39  => 238
-  40  => 58
-  49  => 58
-  50  => 136
-  59  => 136
-  60  => 178
-  69  => 178
-  70  => 226
-  100 => 226
+  0   => Shade { code: 238, basic: 8 }
+  39  => Shade { code: 238, basic: 8 }
+  40  => Shade { code: 58, basic: 1 }
+  49  => Shade { code: 58, basic: 1 }
+  50  => Shade { code: 136, basic: 3 }
+  59  => Shade { code: 136, basic: 3 }
+  60  => Shade { code: 178, basic: 11 }
+  69  => Shade { code: 178, basic: 11 }
+  70  => Shade { code: 226, basic: 15 }
+  100 => Shade { code: 226, basic: 15 }
 }
 
 test "up to four plain rows under the first lead into it" {

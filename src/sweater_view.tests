@@ -24,8 +24,8 @@ fn check_drawn(app: App, place: Place, side: Side) {
   for y in 0..sweater_height / step {
     for x in 0..sweater_width / step {
       expected = match patches.at(x * step, y * step) {
-        :bare => backdrop
-        :missing(part) => missing_color(part)
+        :bare => backdrop.code
+        :missing(part) => missing_color(part).code
         :stitch(dye) => dye.code
       }
 
@@ -54,7 +54,7 @@ test "the seams show between pieces that are missing" (seed: u32, side: Side) {
       :missing(part) = patches.at(x, y) else continue
       for beside in [patches.at(x - 1, y), patches.at(x, y - 1)] {
         :missing(other) = beside else continue
-        expect other == part or missing_color(other) != missing_color(part)
+        expect other == part or missing_color(other).code != missing_color(part).code
       }
     }
   }

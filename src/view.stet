@@ -78,7 +78,7 @@ fn title_line(app: App) {
 }
 
 fn strand_screen(edit app: App) {
-  strand_view.show(app.game, app.side)
+  strand_view.show(app.game, app.side, app.palette)
   for (key, move) in moves {
     if ui.is_pressed(key) { app.apply(move) }
   }
@@ -89,7 +89,7 @@ fn strand_screen(edit app: App) {
 
 fn sweater_screen(edit app: App) {
   ui.label("The {app.side.name}", align: :center)
-  sweater_view.show(app.game.sweater, app.side)
+  sweater_view.show(app.game.sweater, app.side, app.palette)
   if ui.is_pressed(:tab, help: "back to the strand")
       or ui.is_pressed(:enter)
       or ui.is_pressed(:escape) {
