@@ -39,5 +39,5 @@ These hold for every call that returns. No move can panic. Elsewhere, indexes an
 ## What's only tested
 - What each key does, the dialogs and the messages, and starting and stopping on a terminal.
 - What's drawn. Tests read the colors back from the screen. They compare the folding, its lamps and the 14-row meter with a separate model that knows only the strand and the setting, at five window sizes. They also check the map, the straight strand, and the sweater from half size to triple size. In 16 colors, they check only that the dyes stay apart.
-- On a sample of seeds, that each piece has its own shape, that its own setting pins it and not another piece, that no other stretch of the strand pins it, and that together they rebuild the painting with every sheep whole.
+- On a sample of seeds, that each piece has its own shape, that its own setting pins it and not another piece, that no other stretch of the strand shows it or its mirror image, and that together they rebuild the painting with every sheep whole.
 - On a sample of seeds, that a piece's rows, taken all together, agree better at its own setting than at a wrong one whose start, width, ribbing or taper is off by one. That's not promised of the 14 rows on the meter, or of scrolling by a row, which for a rare seed agrees as well.

@@ -118,6 +118,17 @@ test "a piece shows only on its own stretch of the strand" (seed: u32) {
   }
 }
 
+// The screen may mirror a folding, but a pin judges it unmirrored. So yarn that folded into a
+// piece's mirror image could look exactly right, and be refused.
+test "no folding gives a piece's mirror image" (seed: u32) {
+  set_time_limit(120s)
+  puzzle = unraveled(seed).puzzle
+  for piece in puzzle.pieces {
+    mirrored = piece.picture.map(row => row.reversed())
+    expect starts_showing(puzzle.strand, piece.knitted_as.shape, mirrored) == []
+  }
+}
+
 test "only a pinned piece shows on the sweater" {
   var sweater = unraveled(1)
   expect sweater.lay_out(:front).at(39, 10) == :missing(:front_yoke)
