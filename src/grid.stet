@@ -19,8 +19,9 @@ pub fn Grid.at(self, x: Int, y: Int) -> read T {
   @cells[y * @width + x]
 }
 
-// What's drawn over the edge is clipped.
 pub fn Grid.put(edit self, x: Int, y: Int, take value: T) {
+  require @has(x, y)
+
   claim every column in 0..@width {
     every row in 0..@height {
       identical(
@@ -30,7 +31,7 @@ pub fn Grid.put(edit self, x: Int, y: Int, take value: T) {
     }
   }
 
-  if @has(x, y) { @cells[y * @width + x] = value }
+  @cells[y * @width + x] = value
 }
 
 pub fn Grid.mirror(edit self) {
