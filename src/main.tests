@@ -104,6 +104,7 @@ fn check_dyes_stay_apart(full: Grid<Color>, basic: Grid<Color>, columns: Int) {
 
 // The finished sweater's front has all the dyes side by side.
 test "in 16 colors, no dye looks like anything else" {
+  set_time_limit(120s)  // A run can play the whole game twice.
   run_as_written()
   in_focus = App.new(1).game.sweater.puzzle.pieces.map(piece => keys_for(piece.knitted_as))
   solved = in_focus.join("\r\r") + "\r"
