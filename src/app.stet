@@ -38,6 +38,9 @@ pub fn App.turn_over(edit self) {
 }
 
 pub fn App.pin(edit self) {
+  // Unless it pins a piece, it costs the player nothing, not even their place.
+  claim if @game.sweater == old @game.sweater { @game == old @game }
+
   match @game.pin() {
     :pinned(index) => @show_off(@part(index))
     :already_pinned(index) => @notice = "You've already pinned the {@part(index).title}."

@@ -93,6 +93,7 @@ pub fn Game.pin(edit self) -> PinResult {
   }
 
   claim if result is not :pinned(_) { self == old self }
+  claim @is_turned == old @is_turned
 
   // Only that piece becomes pinned, and nothing else about the sweater changes.
   claim @sweater.pattern == old @sweater.pattern
