@@ -88,11 +88,14 @@ test "in 16 colors, ribbing still has three stripes" {
   expect Set.of([17, 18, 19].map(x => dots.at(x, 37))).size == 3
 }
 
-// In the first `columns`, each dye has one color on the basic terminal, and nothing else has it.
-fn check_dyes_stay_apart(full: Grid<Color>, basic: Grid<Color>, columns: Int) {
+// A part of the screen, in dots, that reaches down to its last line.
+data Area { left: Int = 0, right: Int = 80, top: Int = 0 }
+
+// Within the area, each dye has one color on the basic terminal, and nothing else has it.
+fn check_dyes_stay_apart(full: Grid<Color>, basic: Grid<Color>, area: Area) {
   var pairs = Set<(Color, Color)>()
-  for y in 0..full.height {
-    for x in 0..columns { pairs.add((full.at(x, y), basic.at(x, y))) }
+  for y in area.top..full.height {
+    for x in area.left..area.right { pairs.add((full.at(x, y), basic.at(x, y))) }
   }
 
   wool = pairs.filter(pair => Dye.all.any(dye => pair.0 == :numbered(dye.code)))
@@ -108,9 +111,14 @@ test "in 16 colors, no dye looks like anything else" {
   run_as_written()
   in_focus = App.new(1).game.sweater.puzzle.pieces.map(piece => keys_for(piece.knitted_as))
   solved = in_focus.join("\r\r") + "\r"
-  sweaters: List<(Text, Int)> = [(solved, 80), (solved + " ", 80), (in_focus[0] + "\r", 80)]
+  sweaters: List<(Text, Area)> = [
+    (in_focus[0] + "\r", Area {}),
+    (solved, Area {}),
+    (solved + " ", Area {}),
+    (solved + "\t", Area { left: 41, top: 22 }),
+  ]
 
   // Beside a folding are its lamps, which may share a dye's color.
-  (keys, columns) = each(sweaters + in_focus.map(typed => (typed, 36)))
-  check_dyes_stay_apart(dots_on("xterm-256color", keys), dots_on("xterm", keys), columns)
+  (keys, area) = each(sweaters + in_focus.map(typed => (typed, Area { right: 36 })))
+  check_dyes_stay_apart(dots_on("xterm-256color", keys), dots_on("xterm", keys), area)
 }
