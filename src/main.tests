@@ -4,6 +4,7 @@ import system { FakeEnv, FakeLog, FakeStdin, FakeStdout }
 import unix { FakeTerminal }
 import extra/tui { Color }
 import ./dye { Dye }
+import ./fold { Setting, Shape }
 import ./grid { Grid }
 import ./player { keys_for }
 import ./screens
@@ -86,6 +87,30 @@ test "in 16 colors, ribbing still has three stripes" {
 
   // These are in the middle of the first row.
   expect Set.of([17, 18, 19].map(x => dots.at(x, 37))).size == 3
+}
+
+table Lamps | term: Str        | green: u8 | brightest: u8 | gray: u8 {
+  full      | "xterm-256color" | 46        | 226           | 238
+  basic     | "xterm"          | 10        | 15            | 8
+}
+
+// The lamps of the second to the fifth row, with four rows ribbed.
+fn lamps_on(term: Str, start: Size, width: fold.Width) -> List<u8> {
+  dots = dots_on(term, keys_for(Setting { start, shape: Shape { width, ribbing: 4 } }))
+  List.filled_by(4, row => screens.square(dots, 37, 36 - row, 1))
+}
+
+test "the collar's lamps are green at its own start, and not six units off" {
+  run_as_written()
+  lamps = each(Lamps.all)
+  expect lamps_on(lamps.term, 1659, 26) == [lamps.green, lamps.green, lamps.green, lamps.gray]
+  expect lamps_on(lamps.term, each(1653, 1665), 26)[..3] == List.filled(3, lamps.brightest)
+}
+
+test "a sharp cuff's lamps are green too, though it can't be pinned" {
+  run_as_written()
+  lamps = each(Lamps.all)
+  expect lamps_on(lamps.term, 2160, 16)[..3] == List.filled(3, lamps.green)
 }
 
 // A part of the screen, in dots, that reaches down to its last line.

@@ -106,11 +106,13 @@ fn row_pixels(rows: [Row], height: Size, is_turned: Bool) -> Pixels {
 }
 
 // From gray to bright gold. In 16 colors, it heats from gray through red and yellow to white.
+// Only a row whose every stitch agrees is green.
 table lamp_color(percent: Int) -> Shade {
   0..=39  => Shade { code: 238, basic: 8 }
   40..=49 => Shade { code: 58, basic: 1 }
   50..=59 => Shade { code: 136, basic: 3 }
   60..=69 => Shade { code: 178, basic: 11 }
+  100     => Shade { code: 46, basic: 10 }
   else    => Shade { code: 226, basic: 15 }
 }
 

@@ -144,7 +144,24 @@ test lamp_color {
   60  => Shade { code: 178, basic: 11 }
   69  => Shade { code: 178, basic: 11 }
   70  => Shade { code: 226, basic: 15 }
-  100 => Shade { code: 226, basic: 15 }
+  99  => Shade { code: 226, basic: 15 }
+  100 => Shade { code: 46, basic: 10 }
+}
+
+test "a row that agrees by 100% is green wherever it is, even under the first row" {
+  strand = Game.new(1).sweater.puzzle.strand
+  shape = Shape { width: 4 }
+  start = List
+      .filled_by(strand.size, unit => unit)
+      .first_where(
+        unit => model_percent(model_rows(strand, Setting { start: unit, shape }, 2)) == 100
+      )
+    else panic("no two rows agree")
+
+  // Scrolling by four rows takes the second row to the third under the line.
+  (rows_scrolled, y) = each((0, 36), (4, 42))
+  app = folded_at(1, Setting { start: start + rows_scrolled * shape.width, shape })
+  expect screens.dots(screens.draw(app)).at(37, y) == :numbered(46)
 }
 
 test "up to four plain rows under the first lead into it" {

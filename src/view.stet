@@ -41,6 +41,7 @@ const help = """
 
   The hint is how well neighboring rows agree, in the lowest {strand_view.metered_rows}.
   Each row's lamp shows the same for it and the row below.
+  A green lamp means that the two agree by 100%.
   The first piece has no ribbing or taper, and is about 30 wide.
   """
 
