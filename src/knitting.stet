@@ -19,20 +19,35 @@ spec fn shows_row(strand: [Dye], setting: Setting, row: Int, stitches: [Dye]) ->
 }
 
 pub spec fn shows(strand: [Dye], setting: Setting, picture: [List<Dye>]) -> Bool {
-  every row in 0..picture.size { shows_row(strand, setting, row, picture[row]) }
+  shows_above(strand, setting, picture, 0)
 }
 
-// Whether the bottom rows of this folding are the picture, stitch for stitch.
-pub fn restores(strand: [Dye], setting: Setting, picture: Picture) -> Bool {
-  claim result == shows(strand, setting, picture)
+pub spec fn shows_above(
+  strand: [Dye],
+  setting: Setting,
+  picture: [List<Dye>],
+  rows_under: Int,
+) -> Bool {
+  every row in 0..picture.size { shows_row(strand, setting, rows_under + row, picture[row]) }
+}
 
-  rows = fold.fold(strand, setting, picture.size)
-  for index, row in rows {
+// Whether this folding has the picture, stitch for stitch, on top of `rows_under` other rows.
+pub fn restores(
+  strand: [Dye],
+  setting: Setting,
+  picture: [List<Dye>],
+  rows_under: Size = 0,
+) -> Bool {
+  claim result == shows_above(strand, setting, picture, rows_under)
+
+  rows = fold.fold(strand, setting, rows_under + picture.size)
+  for index, stitches in picture {
+    row = rows[rows_under + index]
     prove every column in 0..row.width {
-      color_at(row, column) == strand.get(unit_at(setting, index, column))
+      color_at(row, column) == strand.get(unit_at(setting, rows_under + index, column))
     }
 
-    if not has_stitches(row, picture[index]) { return false }
+    if not has_stitches(row, stitches) { return false }
   }
 
   true
