@@ -23,7 +23,17 @@ Rows go from the bottom up, as on a knitting chart. Bring a piece into focus wit
 | Tab, Space | See the sweater, and turn it over |
 | ?, q | Help, quit |
 
-At the right width you see a double image, and at the right start it joins. The hint meter is the share of stitches in the lowest 14 rows that match the stitch under them, and the lamp beside each row shows the same for that row alone. Lamps brighten from gray to gold (or to white in 16 colors), and turn bright green at 100%. Green says only that two rows agree, and not that they're in a piece. A sheep doesn't match the grass under it, so a sharp piece usually reads 55% to 75%. Find its bottom edge by eye, where the speckles end, since a yoke often reads a little higher one row off. The collar is only four rows tall, so go by its lamps, and slide until all three are green.
+At the right width you see a double image, and at the right start it joins. The hint meter is the share of stitches in the lowest 14 rows that match the stitch under them, and the lamp beside each row shows the same for that row alone. Lamps brighten from gray to gold (or to white in 16 colors), and turn bright green at 100%. Green says only that two rows agree, and not that they're in a piece. A sheep doesn't match the grass under it, so a sharp piece usually reads 55% to 75%. Find its bottom edge by eye, where the speckles end, since a yoke often reads a little higher one row off, or press Enter to ask. The collar is only four rows tall, so go by its lamps, and slide until all three are green.
+
+If a piece that you haven't pinned is sharp, but begins one to four rows from the first, Enter is refused with "Nearly!", which says where it begins. That costs nothing, and names no piece.
+
+| It says | What's wrong | What to do, for each row |
+|-|-|-|
+| Nearly! It begins 2 rows lower. | The piece's lowest rows are cut off. At least four have to be left, so the collar never gets this | ↓ |
+| Nearly! It begins 2 rows lower, with ribbing. | The same, and some or all of those rows are ribbed | ↓, but first r if the row under the line is ribbing |
+| Nearly! It begins 2 rows higher. | The whole piece sits on other yarn | ↑, and then R if that row was ribbed |
+
+A sleeve widens above its cuff, so it may need a narrower width as you go down.
 
 ## What's proved
 These hold for every call that returns. No move can panic. Elsewhere, indexes and arithmetic are checked at run time.

@@ -1,6 +1,7 @@
 // The state of the interface around a game.
 import colors { ColorSupport }
 import ./game { Game }
+import ./near_miss { Direction }
 import ./pattern { Part, Side }
 
 pub type Screen = strand | sweater
@@ -44,9 +45,25 @@ pub fn App.pin(edit self) {
   match @game.pin() {
     :pinned(index) => @show_off(@part(index))
     :already_pinned(index) => @notice = "You've already pinned the {@part(index).title}."
-    :no_match =>
-      @notice = "No piece looks like that. Is it sharp, with its bottom edge on the first row?"
+    :no_match => @notice = refusal(@game)
   }
+}
+
+// Why a folding that shows no piece can't be pinned.
+fn refusal(current: Game) -> Text {
+  puzzle = current.sweater.puzzle
+  miss = near_miss.find(puzzle, current.setting)
+    else return "No piece looks like that. Is it sharp, with its bottom edge on the first row?"
+
+  // Ribbing is at the bottom, so a piece that has any loses some with its lowest row.
+  lacks_ribbing =
+    miss.direction is :lower and puzzle.pieces[miss.piece].knitted_as.shape.ribbing > 0
+  nearly(miss.rows, miss.direction, lacks_ribbing)
+}
+
+fn nearly(rows: Size, direction: Direction, lacks_ribbing: Bool) -> Text {
+  ending = if lacks_ribbing { ", with ribbing." } else { "." }
+  "Nearly! It begins {rows.with_noun("row", "rows")} {direction.name}{ending}"
 }
 
 fn App.part(self, piece: Size) -> Part { @game.sweater.puzzle.pieces[piece].part }

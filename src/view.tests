@@ -65,6 +65,74 @@ test "a wrong pin is explained until the next move" {
   expect not screen_after("\r\t").contains("No piece")
 }
 
+const no_piece = "No piece looks like that. Is it sharp, with its bottom edge on the first row?"
+
+// Presses Enter at this setting, checks that it changes nothing, and returns the message's line.
+fn refused_at(edit app: App, setting: Setting) -> Text {
+  winning.turn_dials(edit app.game, setting)
+  before = copy app
+  screen = press(edit app, "\r")
+  expect app == App { ..before, notice: app.notice }
+  screen.lines()[22]
+}
+
+fn enter_says(start: Size, width: fold.Width, ribbing: fold.Ribbing, taper: fold.Taper) -> Text {
+  var app = started()
+  if each(false, true) { _ = press(edit app, up) }  // This mirrors the screen.
+  refused_at(edit app, Setting { start, shape: Shape { width, ribbing, taper } })
+}
+
+test enter_says {
+  // The front yoke
+  195, 31, 0, 0  => "Nearly! It begins 1 row lower."
+  288, 31, 0, 0  => "Nearly! It begins 4 rows lower."
+  133, 31, 0, 0  => "Nearly! It begins 1 row higher."
+  40, 31, 0, 0   => "Nearly! It begins 4 rows higher."
+  9, 31, 0, 0    => no_piece
+  319, 31, 0, 0  => no_piece
+  196, 31, 0, 0  => no_piece
+
+  // The front body
+  3324, 31, 0, 0 => "Nearly! It begins 2 rows lower, with ribbing."
+  3262, 31, 1, 0 => "Nearly! It begins 1 row lower, with ribbing."
+  3262, 31, 2, 0 => no_piece
+
+  // A sleeve
+  2288, 16, 0, 2 => "Nearly! It begins 4 rows lower, with ribbing."
+  2128, 16, 5, 2 => "Nearly! It begins 1 row higher."
+  2160, 16, 4, 0 => no_piece
+
+  // The collar
+  1607, 26, 5, 0 => "Nearly! It begins 1 row higher."
+  1711, 26, 3, 0 => no_piece
+}
+
+test "a near miss leaves the hint alone, and its advice leads to the pin" {
+  var app = started()
+  screen = press(edit app, keys_for(Setting { start: 195, shape: Shape { width: 31 } }) + "\r")
+  expect ["Nearly!", "Start    195 of", "Hint     66%", "0 of 7 pinned"].all(
+    text => screen.contains(text)
+  )
+  expect not press(edit app, down).contains("Nearly!")
+  expect press(edit app, "\r").contains("That's the front yoke!")
+}
+
+test "a body that's sharp above its ribbing is pinned once that's brought in" {
+  refused = keys_for(Setting { start: 3324, shape: Shape { width: 31 } }) + "\r"
+  expect not screen_after(refused + each("r", "\t")).contains("Nearly!")
+  expect screen_after(refused + "r{down}r{down}").contains("Start    3,200 of")
+  expect screen_after(refused + "r{down}r{down}\r").contains("That's the front body!")
+}
+
+test "nothing is nearly a piece that has been pinned" {
+  var app = started()
+  _ = press(edit app, keys_to_pin(0) + "\t")
+  shape = Shape { width: 31 }
+  expect refused_at(edit app, Setting { start: 195, shape }) == no_piece
+  expect refused_at(edit app, Setting { start: 164, shape })
+    == "You've already pinned the front yoke."
+}
+
 test "each piece can be reached and pinned with the keys" {
   expect screen_after(keys_to_pin(each(0..7))).contains("1 of 7 pinned")
 }
