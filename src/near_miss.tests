@@ -1,6 +1,8 @@
 import ./fold { Shape }
 import ./knitting { Picture }
+import ./pattern { Part }
 import ./swatches { yarn }
+import ./sweater
 
 const plain = Shape { width: 4 }
 const from_first_unit = Setting { start: 0, shape: plain }
@@ -76,4 +78,66 @@ test "the rows under a piece can be of any shape, and the strand can end with it
   shape = Shape { width: 4, ribbing: 1, taper: 2 }
   expect find(puzzle, Setting { start: 0, shape }) == higher(3)
   expect find(puzzle, Setting { start: each(1, puzzle.strand.size), shape }) is none
+}
+
+// Each row's first unit on the strand, its units and its stitches.
+fn layout(setting: Setting, count: Size) -> List<(Int, Int, Int)> {
+  var rows = List<(Int, Int, Int)>(), unit = Int(setting.start)
+  for row in 0..count {
+    rows.push((unit, setting.shape.units_in(row), setting.shape.stitches_in(row)))
+    unit += setting.shape.units_in(row)
+  }
+
+  rows
+}
+
+// A model that never looks at a color. It goes by where each piece's rows were really knitted.
+fn true_misses(puzzle: Puzzle, setting: Setting) -> List<NearMiss> {
+  var misses = List<NearMiss>()
+  for index, piece in puzzle.pieces {
+    height = piece.picture.size
+    (knitted, folded) = (layout(piece.knitted_as, height), layout(setting, height + 4))
+    for rows in 1..=4 {
+      left = height - rows
+      if left >= 4 and folded[..left] == knitted[rows..] { misses.push(lower(rows, index)) }
+      if folded[rows..rows + height] == knitted { misses.push(higher(rows, index)) }
+    }
+  }
+
+  misses
+}
+
+fn units_for(shape: Shape, rows: Size) -> Int {
+  List.filled_by(rows, row => shape.units_in(row)).sum()
+}
+
+// Foldings that start up to five rows from the piece's bottom edge, with any ribbing.
+fn settings_around(own: Setting, extra_width: Int) -> List<Setting> {
+  width = fold.Width.of(own.shape.width + extra_width) else return []
+  var settings = List<Setting>()
+  for ribbing in 0..=fold.max_ribbing {
+    shape = Shape { width, ribbing, taper: own.shape.taper }
+    for rows in 0..=5 {
+      settings.push(Setting { start: own.start + units_for(own.shape, rows), shape })
+      start = Size.of(own.start - units_for(shape, rows)) else continue
+      settings.push(Setting { start, shape })
+    }
+  }
+
+  settings
+}
+
+test "on a real sweater, a near miss is found just where a piece truly begins that far off" (
+  seed: u32,
+  part: Part,
+) {
+  set_time_limit(120s)  // Each run tries some two hundred foldings.
+  puzzle = sweater.unraveled(seed).puzzle
+  piece = puzzle.pieces.first_where(piece => piece.part == part) else panic("a piece is missing")
+  settings = [0, 2].flat_map(extra_width => settings_around(piece.knitted_as, extra_width))
+  expect settings.any(setting => find(puzzle, setting) is not none)
+  for setting in settings {
+    misses = true_misses(puzzle, setting)
+    expect misses.size <= 1 and find(puzzle, setting) == misses.first()
+  }
 }
