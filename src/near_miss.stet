@@ -1,8 +1,8 @@
 // Recognizing a folding that has a piece in focus, but begins a few rows from its bottom edge.
 import ./dye { Dye }
 import ./fold { Setting }
-import ./knitting { restores }
-import ./puzzle { Piece, Puzzle }
+import ./knitting { restores, shows_above }
+import ./puzzle { Puzzle }
 
 const max_rows_off = 4
 const min_rows_left = 4
@@ -13,8 +13,48 @@ pub type Direction = lower | higher
 // `piece` is a position in the puzzle's pieces.
 pub data NearMiss { piece: Size, rows: Size, direction: Direction }
 
+// The folding shows that unpinned piece without its lowest rows, or whole on top of other rows.
+pub spec fn fits(puzzle: Puzzle, setting: Setting, miss: NearMiss) -> Bool {
+  piece = puzzle.pieces.get(miss.piece) else return false
+  not piece.is_pinned and 1 <= miss.rows <= 4 and match miss.direction {
+    :lower => piece.picture.size >= miss.rows + 4
+      and shows_either_side(puzzle.strand, setting, piece.picture[miss.rows..], 0)
+    :higher => shows_either_side(puzzle.strand, setting, piece.picture, miss.rows)
+  }
+}
+
+spec fn shows_either_side(
+  strand: [Dye],
+  setting: Setting,
+  picture: [List<Dye>],
+  rows_under: Int,
+) -> Bool {
+  shows_above(strand, setting, picture, rows_under)
+    or shows_above(strand, setting, picture.map(row => row.reversed()), rows_under)
+}
+
+// The fewest rows come first, then lower before higher, and then the taller piece.
+spec fn comes_before(puzzle: Puzzle, one: NearMiss, other: NearMiss) -> Bool {
+  require one.piece < puzzle.pieces.size, other.piece < puzzle.pieces.size
+
+  if one.rows != other.rows { return one.rows < other.rows }
+  if one.direction != other.direction { return one.direction is :lower }
+  puzzle.pieces[one.piece].picture.size > puzzle.pieces[other.piece].picture.size
+}
+
+pub spec fn fits_best(puzzle: Puzzle, setting: Setting, miss: NearMiss) -> Bool {
+  fits(puzzle, setting, miss) and every other: NearMiss {
+    if fits(puzzle, setting, other) { not comes_before(puzzle, other, miss) }
+  }
+}
+
 // The nearest miss of a piece that isn't pinned yet.
 pub fn find(puzzle: Puzzle, setting: Setting) -> NearMiss? {
+  claim if result is some(miss) { fits_best(puzzle, setting, miss) }
+  claim if result is none {
+    every miss: NearMiss { not fits(puzzle, setting, miss) }
+  }
+
   for rows in 1..=max_rows_off {
     for direction in Direction.all {
       piece = tallest_missed(puzzle, setting, rows, direction) else continue
@@ -26,6 +66,16 @@ pub fn find(puzzle: Puzzle, setting: Setting) -> NearMiss? {
 }
 
 fn tallest_missed(puzzle: Puzzle, setting: Setting, rows: Size, direction: Direction) -> Size? {
+  proved require 1 <= rows <= max_rows_off
+
+  claim if result is some(piece) { fits(puzzle, setting, NearMiss { piece, rows, direction }) }
+  claim every other: NearMiss {
+    if other.rows == rows and other.direction == direction and fits(puzzle, setting, other) {
+      result is some(piece)
+        and puzzle.pieces[other.piece].picture.size <= puzzle.pieces[piece].picture.size
+    }
+  }
+
   var tallest: Size? = none
   for index, piece in puzzle.pieces {
     if piece.is_pinned { continue }
@@ -57,6 +107,8 @@ fn restores_either_side(
   picture: [List<Dye>],
   rows_under: Size,
 ) -> Bool {
+  claim result == shows_either_side(strand, setting, picture, rows_under)
+
   restores(strand, setting, picture, rows_under)
     or restores(strand, setting, picture.map(row => row.reversed()), rows_under)
 }
