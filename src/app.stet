@@ -1,8 +1,11 @@
 // The state of the interface around a game.
 import colors { ColorSupport }
 import ./game { Game }
-import ./near_miss { Direction }
+import ./knitting { shows }
+import ./near_miss { NearMiss, cuts_off_ribbing, fits, fits_best }
 import ./pattern { Part, Side }
+
+const no_piece = "No piece looks like that. Is it sharp, with its bottom edge on the first row?"
 
 pub type Screen = strand | sweater
 pub type Dialog = help | confirm_quit
@@ -42,6 +45,14 @@ pub fn App.pin(edit self) {
   // Unless it pins a piece, it costs the player nothing, not even their place.
   claim if @game.sweater == old @game.sweater { @game == old @game }
 
+  // A pin, and the news that it has been made already, come before a near miss.
+  spec puzzle = (old @game).sweater.puzzle
+  claim if puzzle.pieces.any(piece => shows(puzzle.strand, (old @game).setting, piece.picture)) {
+    not @notice.starts_with("Nearly!")
+  } else {
+    explains(@notice, old @game) and @game == old @game
+  }
+
   match @game.pin() {
     :pinned(index) => @show_off(@part(index))
     :already_pinned(index) => @notice = "You've already pinned the {@part(index).title}."
@@ -49,21 +60,29 @@ pub fn App.pin(edit self) {
   }
 }
 
-// Why a folding that shows no piece can't be pinned.
-fn refusal(current: Game) -> Text {
-  puzzle = current.sweater.puzzle
-  miss = near_miss.find(puzzle, current.setting)
-    else return "No piece looks like that. Is it sharp, with its bottom edge on the first row?"
-
-  // Ribbing is at the bottom, so a piece that has any loses some with its lowest row.
-  lacks_ribbing =
-    miss.direction is :lower and puzzle.pieces[miss.piece].knitted_as.shape.ribbing > 0
-  nearly(miss.rows, miss.direction, lacks_ribbing)
+// The notice tells of the best near miss, or says that there's none.
+spec fn explains(notice: Str, current: Game) -> Bool {
+  (puzzle, setting) = (current.sweater.puzzle, current.setting)
+  if every miss: NearMiss { not fits(puzzle, setting, miss) } { return notice == no_piece }
+  any miss: NearMiss {
+    fits_best(puzzle, setting, miss) and notice == nearly(miss, cuts_off_ribbing(puzzle, miss))
+  }
 }
 
-fn nearly(rows: Size, direction: Direction, lacks_ribbing: Bool) -> Text {
+// Why a folding that shows no piece can't be pinned.
+fn refusal(current: Game) -> Text {
+  claim explains(result, current)
+
+  puzzle = current.sweater.puzzle
+  miss = near_miss.find(puzzle, current.setting) else return no_piece
+
+  // Ribbing is at the bottom, so a piece that has any loses some with its lowest row.
+  nearly(miss, miss.direction is :lower and puzzle.pieces[miss.piece].knitted_as.shape.ribbing > 0)
+}
+
+fn nearly(miss: NearMiss, lacks_ribbing: Bool) -> Text {
   ending = if lacks_ribbing { ", with ribbing." } else { "." }
-  "Nearly! It begins {rows.with_noun("row", "rows")} {direction.name}{ending}"
+  "Nearly! It begins {miss.rows.with_noun("row", "rows")} {miss.direction.name}{ending}"
 }
 
 fn App.part(self, piece: Size) -> Part { @game.sweater.puzzle.pieces[piece].part }

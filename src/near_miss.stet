@@ -48,6 +48,13 @@ pub spec fn fits_best(puzzle: Puzzle, setting: Setting, miss: NearMiss) -> Bool 
   }
 }
 
+pub spec fn cuts_off_ribbing(puzzle: Puzzle, miss: NearMiss) -> Bool {
+  require miss.piece < puzzle.pieces.size
+
+  ribbing = puzzle.pieces[miss.piece].knitted_as.shape.ribbing
+  miss.direction is :lower and any row in 0..miss.rows { row < ribbing }
+}
+
 // The nearest miss of a piece that isn't pinned yet.
 pub fn find(puzzle: Puzzle, setting: Setting) -> NearMiss? {
   claim if result is some(miss) { fits_best(puzzle, setting, miss) }
