@@ -23,7 +23,7 @@ Rows go from the bottom up, as on a knitting chart. Bring a piece into focus wit
 | Tab, Space | See the sweater, and turn it over |
 | ?, q | Help, quit |
 
-At the right width you see a double image, and at the right start it joins. The hint meter is the share of stitches in the lowest 14 rows that match the stitch under them, and the lamp beside each row shows the same for that row alone. Lamps brighten from gray to gold (or to white in 16 colors), and turn bright green at 100%. Green says only that two rows agree, and not that they're in a piece. A sheep doesn't match the grass under it, so a sharp piece usually reads 55% to 75%. Find its bottom edge by eye, where the speckles end, since a yoke often reads a little higher one row off, or press Enter to ask. The collar is only four rows tall, so go by its lamps, and slide until all three are green.
+At the right width you see a double image, and at the right start it joins. The hint meter is the share of stitches in the lowest 14 rows that match the stitch under them, and the lamp beside each row shows the same for that row alone. Lamps brighten from gray to gold (or to white in 16 colors), and turn bright green at 100%. Green says only that two rows agree, and not that they're in a piece. A sheep doesn't match the grass under it, so a sharp piece usually reads 55% to 75%. A yoke often reads a little higher one row off, so find its bottom edge by eye, where the speckles end, or press Enter to ask. The collar is only four rows tall, so go by its lamps, and slide until all three are green.
 
 If a piece that you haven't pinned is sharp, but begins one to four rows from the first, Enter is refused with "Nearly!", which says where it begins. That costs nothing, and names no piece.
 
@@ -41,13 +41,15 @@ These hold for every call that returns. No move can panic. Elsewhere, indexes an
 - Every seed gives all seven pieces, each with the shape and height that its pattern says, and none pinned.
 - Every piece has a setting, within the dials' ranges, that restores it stitch for stitch. From any position, moves and pins can finish the sweater. Which key makes which move is only tested.
 - A pin succeeds exactly when the folding gives the picture of a piece that isn't pinned yet, whatever the setting, and whichever side the screen shows it from. It pins that piece and no other, or the taller if there are two.
-- A refused pin leaves the game as it was. No key, on any screen, changes the strand or unpins a piece.
+- When the folding shows no piece to pin, Enter tells of a near miss exactly when it shows an unpinned piece, or its mirror image, one to four rows off as above. Its direction, count and ribbing are right. If several fit, it takes the fewest rows, then "lower", then the taller piece. A pin, or "You've already pinned", comes first. How a near miss is put into words is only tested.
+- A refused pin leaves the game as it was, with "Nearly!" or without. No key, on any screen, changes the strand or unpins a piece.
 - The meter's counts are exactly the stitches that sit on another in the row below, and those that match it. Its percentage is the share that match, rounded down. Which rows it's given is only tested.
 - When the sweater is laid out, each stitch is a pinned piece's, in the place that the pattern gives it. Only an unpinned piece is marked as missing, and no stitch's place on the table is left bare. That those places are on the table is checked on every call, and that they fit together is only tested.
 - In 256 colors and in 16, no dye has the color of another, of the table or of a missing piece. That the right set reaches the terminal is only tested, and how the 16 look is up to its theme.
 
 ## What's only tested
 - What each key does, the dialogs and the messages, and starting and stopping on a terminal.
-- What's drawn. Tests read the colors back from the screen. They compare the folding, its lamps and the 14-row meter with a separate model that knows only the strand and the setting, at five window sizes. They also check the map, the straight strand, and the sweater from half size to triple size. In 16 colors, they check only that the dyes stay apart.
+- What's drawn. Tests read the colors back from the screen. They compare the folding, its lamps and the 14-row meter with a separate model that knows only the strand and the setting, at five window sizes. They also check the map, the straight strand, and the sweater from half size to triple size. In 16 colors, they check only that the dyes stay apart, and the lamps of a collar and a cuff.
 - On a sample of seeds, that each piece has its own shape, that its own setting pins it and not another piece, that no other stretch of the strand shows it or its mirror image, and that together they rebuild the painting with every sheep whole.
+- On a sample of seeds and of foldings around each piece, that a near miss is found just where the piece really begins that far off on the strand. The proof goes only by the picture.
 - On a sample of seeds, that a piece's rows, taken all together, agree better at its own setting than at a wrong one whose start, width, ribbing or taper is off by one. That's not true of the 14 rows on the meter, or of scrolling by a row.
