@@ -8,10 +8,13 @@ None.
 2. Every piece has a setting that restores it exactly, and I can reach that setting with the keys.
 3. If my folding shows a piece's picture, my pin is accepted, whatever setting I used. If it doesn't, it's refused.
 4. The hint meter and the lamps tell me only how well neighboring rows agree. They know nothing of the answer.
-5. A piece that I've pinned stays pinned, and a wrong pin costs me nothing.
+5. A piece that I've pinned stays pinned until I unravel its sweater, and a wrong pin costs me nothing.
 6. When every piece is pinned, I see the whole sweater, with the flock as it was painted.
 7. "Nearly!" is always true of a piece that I haven't pinned, in its direction and its count, and I get it whenever the rules below call for it.
 8. "Nearly!" is a refusal, and changes neither my folding nor my pins.
+9. A piece that I saw pinned is still pinned when I come back, however the game ended and whatever another window saved. The only exceptions are that I unraveled it, that the game said "not saved", or that something else damaged the save.
+10. A sweater comes back just as it was saved, with no pin that I didn't make, and nothing that I do to one sweater changes another.
+11. Whatever is in the save folder, the game starts, and I can finish my sweater.
 
 ## Other rules
 - A ribbed stitch takes two units, and shows the first.
@@ -26,7 +29,14 @@ None.
 - Scrolling keeps the picture facing the same way, so a piece may be seen, and pinned, from its wrong side, as its mirror image. Ribbed rows are the exception: they take twice the yarn, so they flip with each row scrolled while the plain rows above them move by two and keep facing the same way. A taper is folded afresh from the new first row.
 - Every row on the screen has a lamp, except the first row, the lowest of those under it, and one with no stitch that sits on another. A lamp is bright green just when its row agrees by 100%, in a piece or out of one.
 - A sleeve or the collar is a tube, so its one stretch of yarn fills in both sides of the sweater.
-- Quitting with q asks first if some pieces are pinned, but not all. Ctrl-C quits at once, with 130.
-- There are no saved games. A seed brings back the same sweater, unpinned.
+- Leaving a sweater, by q or by resuming another, tries to save it, and asks first just if it has a pin that couldn't be saved. Ctrl-C saves and quits without asking, with 130.
+- A sweater counts as changed if its pins, setting or facing differ from when this window opened it or last saved it. So a move that I take back leaves no trace.
+- "Latest" goes by the order of the saves, whatever the clock said.
+- "not saved" stays until a save succeeds, even if I resume another sweater meanwhile.
+- The basket lists what was saved when I opened it, or last unraveled a sweater. Enter reads the save again, and acts as `--seed` does if it has gone or been damaged since.
+- Enter on the sweater that I'm playing brings in another window's pins, and keeps whatever I couldn't save.
+- Once I've unraveled the sweater that I'm playing, leaving the basket goes to its strand, with no help. If a save can't be removed, the basket says so, and nothing is unpinned.
+- A save is also damaged if it holds another seed's sweater, or isn't an ordinary file. It's set aside when its seed is opened, saved or unraveled, and never removed.
+- A save that can't be read, as for lack of permission, isn't damaged, and is never written over. It's left out of the basket. Its seed begins afresh with "That save couldn't be read.", and is "not saved" until it can be.
 - In 16 colors the table is blue, all missing pieces are one gray, and the lamps go from gray through red and yellow to white. The green lamp has the grass's color there.
 - With no terminal, or one without color, the program says so and exits with 1.
