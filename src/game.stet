@@ -2,6 +2,7 @@
 import ./dye { Dye }
 import ./fold { Row, Setting, Shape, max_ribbing, max_taper, max_width, min_width }
 import ./knitting { shows }
+import ./pattern { Part }
 import ./puzzle { Piece, PinResult, keeps_progress, shows_none_taller }
 import ./sweater { Sweater }
 
@@ -18,6 +19,28 @@ pub type Game {
   claim every method { keeps_progress((old @sweater).puzzle, @sweater.puzzle) }
 
 pub fn Game.new(seed: u32) -> Game { Game { sweater: sweater.unraveled(seed) } }
+
+// All that the player has done to a sweater. The rest comes from its seed.
+pub data Progress { pins: List<Part>, setting: Setting, is_turned: Bool }
+
+pub fn Progress.is_finished(self) -> Bool { Part.all.all(part => @pins.has(part)) }
+
+pub fn Game.progress(self) -> Progress {
+  claim every part: Part { result.pins.has(part) == @sweater.puzzle.has_pinned(part) }
+  claim result.setting == @setting and result.is_turned == @is_turned
+
+  pins = Part.all.filter(part => @sweater.puzzle.has_pinned(part))
+  Progress { pins, setting: @setting, is_turned: @is_turned }
+}
+
+// Takes up that folding, and adds those pins to any that have been made here.
+pub fn Game.restore(edit self, progress: Progress) {
+  require progress.setting.start <= @length()
+
+  @sweater.puzzle.restore_pins(progress.pins)
+  @setting = progress.setting
+  @is_turned = progress.is_turned
+}
 
 pub type Move =
   | slide(units: i8)

@@ -70,3 +70,17 @@ test "the strand can be folded after any moves" (moves: List<Move>) {
   game = after(moves)
   expect game.rows(30).size == 30 and game.rows_before(4).size <= 4
 }
+
+test "a game's progress rebuilds it from its seed" (seed: u32, pins: [Bool; 7], moves: List<Move>) {
+  var played = Game.new(seed), rebuilt = Game.new(seed)
+  for index, is_pinned in pins {
+    if not is_pinned { continue }
+    played.setting = played.sweater.puzzle.pieces[index].knitted_as
+    expect played.pin() == :pinned(index)
+  }
+
+  for move in moves { played.apply(move) }
+  rebuilt.restore(played.progress())
+  expect rebuilt == played
+  expect played.progress().is_finished() == not pins.has(false)
+}

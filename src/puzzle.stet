@@ -108,6 +108,22 @@ fn Puzzle.tallest_shown(self, setting: Setting, is_pinned: Bool) -> Size? {
   tallest
 }
 
+// Puts back pins that were made in another sitting.
+pub fn Puzzle.restore_pins(edit self, parts: [Part]) {
+  claim @strand == old @strand and @pieces.size == old @pieces.size
+  claim every index, before in old @pieces {
+    @pieces[index] == Piece { ..before, is_pinned: before.is_pinned or parts.has(before.part) }
+  }
+
+  for edit piece in @pieces {
+    if parts.has(piece.part) { piece.is_pinned = true }
+  }
+}
+
+pub fn Puzzle.has_pinned(self, part: Part) -> Bool {
+  @pieces.any(piece => piece.part == part and piece.is_pinned)
+}
+
 pub fn Puzzle.pinned_count(self) -> Int { @pieces.count(piece => piece.is_pinned) }
 
 pub fn Puzzle.is_solved(self) -> Bool {
