@@ -1,0 +1,107 @@
+// The folder of saves, with a file for each seed. Any number of windows may share it. They change
+// it only under its lock, and replace whole files, so reading needs no lock.
+import io { Folder }
+import settings
+import ./game { Progress }
+import ./save { Save }
+
+// A window that's suspended while it has the lock mustn't freeze the others.
+const longest_wait = 2s
+
+// A save takes under 300 bytes, so a huge file is known to be damaged without being read.
+const max_save_bytes = 65_536
+
+fn place() -> Path {
+  settings.path("XDG_STATE_HOME/unraveled-sweater")
+    else settings.path("HOME/.local/state/unraveled-sweater")
+    else fail settings.invalid("HOME", "it isn't set")
+}
+
+// The folder isn't made until there's something to save.
+fn existing_folder() -> Folder? {
+  path = place() catch settings.Invalid { .. } { return none }
+  Folder.open_to_read(path) catch io.Error { reason: :missing | :not_folder, .. } { return none }
+}
+
+fn file_name(seed: u32) -> Text { "seed-{seed}.json" }
+
+fn seed_named(name: Str) -> u32? {
+  seed = try u32.of(try name.trim_prefix("seed-").trim_suffix(".json").to_int())
+  if name == file_name(seed) { seed } else { none }
+}
+
+pub type Found = nothing | saved(Save) | damaged
+
+// Fails if the file can't be read just now, since it may still hold pins.
+fn look_up(folder: Folder, seed: u32) -> Found {
+  contents = folder.read(file_name(seed), max_save_bytes) catch e {
+    return match e.reason {
+      :missing => :nothing
+      :too_large | :is_folder | :link | :not_file => :damaged
+      else => fail e
+    }
+  }
+
+  if save.decode(seed, contents) is some(kept) { :saved(kept) } else { :damaged }
+}
+
+// Call this only under the lock, or it could move a good save that has just replaced a damaged one.
+fn look_up_or_set_aside(folder: Folder, seed: u32) -> Found {
+  found = look_up(folder, seed)
+  if found is :damaged {
+    var number = 1
+    while folder.stat(damaged_name(seed, number)) is not none { number += 1 }
+    folder.rename_new(file_name(seed), damaged_name(seed, number))
+  }
+
+  found
+}
+
+fn damaged_name(seed: u32, number: Int) -> Text { "seed-{seed}.damaged-{number}" }
+
+fn saves_in(folder: Folder) -> List<Save> {
+  var saves = List<Save>()
+  for name in folder.list_names() {
+    seed = seed_named(name) else continue
+
+    // One file that can't be read mustn't keep the rest from being listed or saved.
+    found = look_up(folder, seed) catch _ { continue }
+    if found is :saved(kept) { saves.push(kept) }
+  }
+
+  saves
+}
+
+// The sweaters that can be resumed, latest first.
+pub fn list() -> List<Save> {
+  folder = existing_folder() else return []
+  saves_in(folder).sorted_by(kept => kept.serial).reversed()
+}
+
+// Reads a sweater's save, and sets it aside if it's damaged.
+pub fn open(seed: u32) -> Found {
+  found = look_up(existing_folder() else return :nothing, seed)
+  if found is not :damaged { return found }
+
+  // If it can't be moved now, `keep` moves it before it writes.
+  set_aside(seed) catch _ { :damaged }
+}
+
+fn set_aside(seed: u32) -> Found {
+  folder = Folder.open_to_edit(place())
+  _lock = folder.lock(longest_wait)
+  look_up_or_set_aside(folder, seed)
+}
+
+// Saves a sweater as the latest, along with any pins that its save has already.
+pub fn keep(seed: u32, progress: Progress) {
+  folder = Folder.open_or_create(place())
+  _lock = folder.lock(longest_wait)
+  merged = match look_up_or_set_aside(folder, seed) {
+    :saved(earlier) => save.merged(earlier.progress, progress)
+    :nothing | :damaged => progress
+  }
+
+  kept = Save { seed, serial: save.next_serial(saves_in(folder)), progress: merged }
+  folder.save(file_name(seed), kept.encode())
+}
