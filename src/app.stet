@@ -1,9 +1,11 @@
 // The state of the interface around a game.
 import colors { ColorSupport }
-import ./game { Game }
+import ./basket
+import ./game { Game, Progress }
 import ./knitting { shows }
 import ./near_miss { NearMiss, cuts_off_ribbing, fits, fits_best }
 import ./pattern { Part, Side }
+import ./save { Save }
 
 const no_piece = "No piece looks like that. Is it sharp, with its bottom edge on the first row?"
 
@@ -13,6 +15,8 @@ pub type Dialog = help | confirm_quit
 pub data App {
   seed: u32,
   game: Game,
+  saved: Progress,  // the game as this window opened it, or last saved it
+  has_save_failed: Bool = false,
   palette: ColorSupport = :ansi256,
   screen: Screen = :strand,
   side: Side = :front,  // the side of the sweater that faces up
@@ -20,7 +24,49 @@ pub data App {
   dialog: Dialog? = none,
 }
 
-pub fn App.new(seed: u32) -> App { App { seed, game: Game.new(seed) } }
+pub fn App.new(seed: u32) -> App {
+  fresh = Game.new(seed)
+  App { seed, saved: fresh.progress(), game: fresh }
+}
+
+// Resumes a sweater, or begins it.
+pub fn App.open(seed: u32) -> App {
+  found = basket.open(seed) catch _ { return App.begun(seed, "That save couldn't be read.") }
+  match found {
+    :saved(kept) => App.resumed(kept)
+    :nothing => App.begun(seed, "")
+    :damaged => App.begun(seed, "That save was damaged, and has been set aside.")
+  }
+}
+
+fn App.begun(seed: u32, notice: Str) -> App { App { ..App.new(seed), notice, dialog: :help } }
+
+fn App.resumed(kept: Save) -> App {
+  restored = kept.game()
+  App {
+    seed: kept.seed,
+    saved: restored.progress(),
+    game: restored,
+    screen: if kept.progress.is_finished() { :sweater } else { :strand },
+    notice: "Welcome back.",
+  }
+}
+
+pub fn App.save_changes(edit self) {
+  progress = @game.progress()
+  if progress == @saved { return }
+  basket.keep(@seed, progress) catch _ {
+    @has_save_failed = true
+    return
+  }
+
+  @saved = progress
+  @has_save_failed = false
+}
+
+pub fn App.has_unsaved_pin(self) -> Bool {
+  @game.progress().pins.any(part => not @saved.pins.has(part))
+}
 
 pub fn App.apply(edit self, move: game.Move) {
   @notice.clear()
@@ -30,11 +76,6 @@ pub fn App.apply(edit self, move: game.Move) {
 pub fn App.go_to(edit self, screen: Screen) {
   @notice.clear()
   @screen = screen
-}
-
-pub fn App.has_unfinished_work(self) -> Bool {
-  puzzle = @game.sweater.puzzle
-  puzzle.pinned_count() > 0 and not puzzle.is_solved()
 }
 
 pub fn App.turn_over(edit self) {
@@ -54,7 +95,10 @@ pub fn App.pin(edit self) {
   }
 
   match @game.pin() {
-    :pinned(index) => @show_off(@part(index))
+    :pinned(index) => {
+      @save_changes()
+      @show_off(@part(index))
+    }
     :already_pinned(index) => @notice = "You've already pinned the {@part(index).title}."
     :no_match => @notice = refusal(@game)
   }

@@ -2,6 +2,7 @@
 //
 // A puzzle in which a strand of dyed wool is folded back into the sweater that it came from.
 import cli
+import colors { ColorSupport }
 import io
 import screen_io { ScreenIo }
 import terminal
@@ -22,12 +23,21 @@ const random_seeds = 100_000
 // How long the program has to finish after a signal such as SIGTERM.
 const time_to_stop = 5s
 
-// Takes over the terminal, runs the view until it ends, and then puts the terminal back.
-fn run_on_screen(edit app: App) -> ui.Ending {
+fn play(seed: u32, palette: ColorSupport) -> ui.Ending {
+  var app = App { ..App.open(seed), palette }
+  ending = ui.run(edit app, (edit draft, edit provider) => with ui.View = edit provider {
+    view.show(edit draft)
+  })
+
+  // A signal or a closed terminal has canceled this task, which would stop an ordinary save.
+  if ending is :interrupted { as_cleanup(() => app.save_changes()) }
+  ending
+}
+
+// Takes over the terminal, plays until the view ends, and then puts the terminal back.
+fn run_on_screen(seed: u32, palette: ColorSupport) -> ui.Ending {
   (ending, received) = terminal.full_screen(time_to_stop, screen => with ScreenIo = screen.io() {
-    ui.run(edit app, (edit draft, edit provider) => with ui.View = edit provider {
-      view.show(edit draft)
-    })
+    play(seed, palette)
   })
 
   // If a signal stopped the program, it exits by that signal once main has returned.
@@ -42,10 +52,8 @@ fn main() -> u8 {
     return io.report(1, "sweater: the puzzle needs a terminal that shows color")
   }
 
-  var app = App.new(options.seed else u32(Random.below(random_seeds)))
-  app.palette = palette
-  app.dialog = :help
-  ending = run_on_screen(edit app) catch e {
+  seed = options.seed else u32(Random.below(random_seeds))
+  ending = run_on_screen(seed, palette) catch e {
     return io.report(1, "sweater: can't use the terminal: {e}")
   }
 

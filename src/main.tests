@@ -1,15 +1,17 @@
 // These tests run the real main on a fake terminal. Time is simulated, so waiting takes no time.
 import sockets { FakeSignals }
-import system { FakeEnv, FakeLog, FakeStdin, FakeStdout }
+import system { FakeDisk, FakeLog, FakeStdin, FakeStdout }
 import unix { FakeTerminal }
 import extra/tui { Color }
 import ./dye { Dye }
 import ./fold { Setting, Shape }
 import ./grid { Grid }
+import ./machine
 import ./player { keys_for }
 import ./screens
 
-with Env = FakeEnv { vars: Map.of_pairs([("TERM", "xterm-256color")]), arguments: [] },
+with Env = machine.environment(),
+  Fs, Disk, FileInfo, FileControl = FakeDisk.new(),
   Log = FakeLog.new(),
   Signals = FakeSignals.new(),
   Stdin = FakeStdin { input: [], stays_open: true },
@@ -69,6 +71,7 @@ fn dots_on(term: Str, keys: Str) -> Grid<Color> {
   Env.vars["TERM"] = term
   Env.arguments = ["--seed", "1"]
   Stdout.out.clear()
+  Fs.files.clear()
   Stdin.after(1s, "\r{keys}")
   Stdin.after(1m, "\x03")
   expect main() == 130

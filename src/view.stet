@@ -74,6 +74,10 @@ fn title_line(app: App) {
   ui.row(gap: 2, () => {
     ui.label("The Unraveled Sweater", style: Style { bold: true })
     ui.label("seed {app.seed}", style: Style { dim: true }, width: :fill)
+    if app.has_save_failed {
+      ui.label("not saved", style: Style { color: :red, bold: true })
+    }
+
     ui.label("{puzzle.pinned_count()} of {puzzle.pieces.size} pinned")
   })
 }
@@ -99,7 +103,8 @@ fn sweater_screen(edit app: App) {
 }
 
 fn ask_to_quit(edit app: App) {
-  if app.has_unfinished_work() { app.dialog = :confirm_quit } else { ui.quit() }
+  app.save_changes()
+  if app.has_unsaved_pin() { app.dialog = :confirm_quit } else { ui.quit() }
 }
 
 fn help_dialog(edit app: App) {
@@ -115,7 +120,9 @@ fn help_dialog(edit app: App) {
 }
 
 fn quit_dialog(edit app: App) {
-  ui.dialog("quit", "Leave the sweater unfinished?", gap: 1, () => {
+  is_finished = app.game.sweater.puzzle.is_solved()
+  title = if is_finished { "Leave the sweater?" } else { "Leave the sweater unfinished?" }
+  ui.dialog("quit", title, gap: 1, () => {
     ui.text("Your pins won't be kept.")
     if ui.is_pressed(:char('y'), help: "quit") { ui.quit() }
     if ui.is_pressed(:char('n'), help: "keep playing") or ui.is_pressed(:escape) {

@@ -1,8 +1,12 @@
 // A Session runs the view with no terminal.
+import system { FakeDisk }
 import ./app { Dialog, Screen }
 import ./fold { Setting, Shape }
+import ./machine
 import ./player { down, end, home, keys_for, left, page_down, page_up, right, up }
 import ./winning
+
+with Env = machine.environment(), Fs, Disk, FileInfo, FileControl = FakeDisk.new()
 
 fn render(edit session: ui.Session, edit app: App) -> tui.Frame {
   session.render((edit provider) => with ui.View = edit provider { show(edit app) })
@@ -210,18 +214,54 @@ fn quits_after(keys: Str) -> Bool {
 }
 
 test "q asks first if pins would be lost" {
+  Fs.free_bytes = 0
   expect quits_after("q") and quits_after(keys_to_pin(0) + "qy")
   expect not quits_after(keys_to_pin(0) + each("q", "qny", "?q"))
 }
 
 test "declining to quit goes back to the game as it was" {
+  Fs.free_bytes = 0
   expect screen_after(keys_to_pin(0) + "q").contains("Your pins won't be kept")
   expect screen_after(keys_to_pin(0) + "q" + each("n", "\x1b")) == screen_after(keys_to_pin(0))
 }
 
-test "q doesn't ask once the sweater is whole, or from the opening help" {
-  expect quits_after(List.filled_by(7, piece => keys_to_pin(piece)).join("\t") + "q")
-  expect quits_after("?q")
+fn keys_to_finish() -> Text { List.filled_by(7, piece => keys_to_pin(piece)).join("\t") }
+
+test "q doesn't ask once the pins are saved, or from the opening help" {
+  expect quits_after(each(keys_to_pin(0), keys_to_finish(), "?") + "q")
+}
+
+test "q asks about a finished sweater that couldn't be saved" {
+  Fs.free_bytes = 0
+  screen = screen_after(keys_to_finish() + "q")
+  expect screen.contains("Your pins won't be kept.") and not screen.contains("unfinished")
+  expect screen.lines()[0].ends_with("not saved  7 of 7 pinned")
+}
+
+test "q doesn't ask if only the folding is lost, or if the pin can be saved by now" {
+  var app = started(), session = ui.Session.new((80, 24))
+  (room_at_pin, room_at_quit) = each((1_000_000, 0), (0, 1_000_000))
+  Fs.free_bytes = room_at_pin
+  _ = press(edit app, keys_to_pin(0))
+  Fs.free_bytes = room_at_quit
+  session.send_keys("\t+q")
+  _ = render(edit session, edit app)
+  expect session.has_quit() and App.open(1).game.progress().pins == [:front_yoke]
+}
+
+test "a sweater that's only looked at leaves no trace" {
+  expect quits_after(each("", "\r", "\t ", "+-") + "q") and not Fs.is_folder("state")
+}
+
+test "a save that can't be read says so, and keeps its pins" {
+  _ = screen_after(keys_to_pin(0))
+  Fs.denied = [machine.save_path(1)]
+  var app = App.open(1)
+  expect press(edit app, "\r").contains("That save couldn't be read.")
+  expect press(edit app, keys_to_pin(4)).contains("not saved")
+  Fs.denied = []
+  _ = press(edit app, "q")
+  expect App.open(1).game.progress().pins == [:front_yoke, :front_body]
 }
 
 test "the title names the seed, so that a sweater can be played again" {

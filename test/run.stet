@@ -26,6 +26,7 @@ fn main() {
     settings: [
       exec.EnvVar { name: "TERM", value: "xterm-256color" },
       exec.EnvVar { name: "NO_COLOR", value: "" },
+      exec.EnvVar { name: "XDG_STATE_HOME", value: "state" },
     ],
     input_permit: exec.any_input(),
   }
