@@ -78,6 +78,14 @@ pub fn list() -> List<Save> {
   saves_in(folder).sorted_by(kept => kept.serial).reversed()
 }
 
+// The first seed from this one on that has no save, not even a damaged one.
+pub fn unused_seed(from: u32) -> u32 {
+  folder = existing_folder() else return from
+  var seed = from
+  while folder.stat(file_name(seed)) is not none { seed += 1 }
+  seed
+}
+
 // Reads a sweater's save, and sets it aside if it's damaged.
 pub fn open(seed: u32) -> Found {
   found = look_up(existing_folder() else return :nothing, seed)

@@ -85,3 +85,10 @@ test "a save gives up if another window keeps the lock" {
   _lock = Folder.open_or_create(place()).lock()
   expect keep(1, with_pins([])) fails io.Error { reason: :busy, .. }
 }
+
+test "an unused seed has no save, whole or damaged" {
+  expect unused_seed(5) == 5
+  keep(5, with_pins([]))
+  Fs.write_file(save_path(6), "")
+  expect [4, 5, 6, 7].map(from => unused_seed(u32(from))) == [4, 7, 7, 7]
+}

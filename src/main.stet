@@ -1,4 +1,4 @@
-// sweater [--seed N]
+// sweater [--seed N | --new]
 //
 // A puzzle in which a strand of dyed wool is folded back into the sweater that it came from.
 import cli
@@ -8,12 +8,14 @@ import screen_io { ScreenIo }
 import terminal
 import extra/term_ui as ui
 import ./app { App }
+import ./basket
 import ./view
 
 // Fold a strand of wool back into a painted sweater.
 data Options {
-  seed: u32?,  // which sweater to unravel, in place of a random one
-}
+  seed: u32?,  // resume or begin this sweater, in place of the latest unfinished one
+  new: Bool,   // begin a random sweater that isn't in the basket
+} where not new or seed is none, "--new can't be used with --seed"
 
 Options is cli.Cli {}
 
@@ -22,6 +24,20 @@ const random_seeds = 100_000
 
 // How long the program has to finish after a signal such as SIGTERM.
 const time_to_stop = 5s
+
+// The game starts even if the basket can't be read.
+fn choose_seed(options: Options) -> u32 {
+  if options.seed is some(seed) { return seed }
+  if not options.new {
+    saves = basket.list() catch _ { [] }
+    if saves.first_where(kept => not kept.progress.is_finished()) is some(latest) {
+      return latest.seed
+    }
+  }
+
+  drawn = u32(Random.below(random_seeds))
+  basket.unused_seed(drawn) catch _ { drawn }
+}
 
 fn play(seed: u32, palette: ColorSupport) -> ui.Ending {
   var app = App { ..App.open(seed), palette }
@@ -52,8 +68,7 @@ fn main() -> u8 {
     return io.report(1, "sweater: the puzzle needs a terminal that shows color")
   }
 
-  seed = options.seed else u32(Random.below(random_seeds))
-  ending = run_on_screen(seed, palette) catch e {
+  ending = run_on_screen(choose_seed(options), palette) catch e {
     return io.report(1, "sweater: can't use the terminal: {e}")
   }
 

@@ -9,6 +9,8 @@ import ./grid { Grid }
 import ./machine
 import ./player { keys_for }
 import ./screens
+import ./game
+import ./pattern
 
 with Env = machine.environment(),
   Fs, Disk, FileInfo, FileControl = FakeDisk.new(),
@@ -53,6 +55,18 @@ test "it says so if there's no color, since every stitch would look the same" {
 test "a seed has to be in range" {
   Env.arguments = ["--seed", each("-1", "4294967296", "wool")]
   expect main() == 2
+}
+
+test "--new is refused with --seed" {
+  Env.arguments = ["--new", "--seed", "2"]
+  expect main() == 2 and Log.lines.any(line => line.contains("--new can't be used with --seed"))
+}
+
+test "a random seed is never one that's in the basket, even finished" {
+  run_as_written()
+  basket.keep(7, game.Progress { ..App.new(7).saved, pins: pattern.Part.all })
+  Random.below.answer_next(7)
+  expect choose_seed(Options { seed: none, new: each(false, true) }) == 8
 }
 
 test "the sweater that a seed names can be played to the end" {

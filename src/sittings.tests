@@ -1,5 +1,7 @@
 // Sweaters that are put down and picked up again, on a terminal with 16 colors.
-import server/scenarios { becomes_true, remove_file, write_file }
+import random
+import server/scenarios { becomes_true, read_file_bytes, remove_file, write_file }
+import ./machine { save_path }
 import ./player { right, up }
 import ./windows { begin, go_to, on_a_machine, open }
 
@@ -16,7 +18,7 @@ test "a sweater comes back as it was left" {
     left_showing = first.frame().runs()
     first.quit()
 
-    again = open("--seed 1")
+    again = open("")
     again.check_shows(["seed 1 ", "1 of 7 pinned", "Welcome back."])
     again.check_setting(722, 31, 0, 0)
     expect again.frame().runs()[..22] == left_showing[..22]
@@ -69,7 +71,10 @@ test "the folding is saved however the game is interrupted" {
     }
 
     expect first.process.wait_for_exit(1s) == exit_code
-    open("--seed 2").check_setting(500, 20, 3, 2)
+    begin(7).quit()
+    again = open("")
+    again.check_shows(["seed 2 "])
+    again.check_setting(500, 20, 3, 2)
   })
 }
 
@@ -104,5 +109,72 @@ test "play goes on while nothing can be saved, and the next save makes up for it
     expect not window.text().contains("not saved")
     window.quit()
     open("--seed 1").check_shows(["2 of 7 pinned"])
+  })
+}
+
+test "--new begins another sweater, as do no options with an empty basket" {
+  on_a_machine(() => {
+    open("").check_shows(["How to play"])
+    first = begin(2)
+    first.press("+")
+    first.quit()
+    screen = open("--new").text()
+    expect screen.contains("How to play") and not screen.contains("seed 2 ")
+  })
+}
+
+fn pin_a_piece_of_seed_2() {
+  window = begin(2)
+  window.press(go_to(133, 28, 0, 0) + "\r")
+  window.quit()
+}
+
+fn finish_seed_1() {
+  window = begin(1)
+  for keys in [
+    go_to(164, 31, 0, 0),
+    go_to(991, 28, 0, 0),
+    go_to(1659, 26, 4, 0),
+    go_to(2160, 16, 4, 2),
+    go_to(3200, 31, 2, 0),
+    go_to(4134, 28, 3, 0),
+    go_to(5048, 20, 3, 3),
+  ] {
+    window.press("{keys}\r\t")
+  }
+
+  window.quit()
+}
+
+test "a finished sweater is resumed only by its seed, and opens on its front" {
+  on_a_machine(() => {
+    pin_a_piece_of_seed_2()
+    finish_seed_1()
+    unfinished = open("")
+    unfinished.check_shows(["seed 2 "])
+    unfinished.check_setting(609, 28, 0, 0)
+    open("--seed 1").check_shows(["The front", "7 of 7 pinned", "Welcome back."])
+  })
+}
+
+test "a damaged save is passed over, and set aside when its seed is asked for" {
+  on_a_machine(() => {
+    pin_a_piece_of_seed_2()
+    first = begin(1)
+    first.press(pin_front_yoke)
+    first.quit()
+
+    whole = read_file_bytes(save_path(1)) else panic("it wasn't saved")
+    var rng = random.new(1)
+    damaged: List<u8> = each(copy whole[..whole.size / 2], [], whole.map(_ => u8(rng.below(256))))
+    write_file(save_path(1), damaged)
+    open("").check_shows(["seed 2 ", "1 of 7 pinned"])
+
+    afresh = begin(1)
+    afresh.check_shows(["That save was damaged, and has been set aside."])
+    afresh.press(pin_front_yoke)
+    afresh.quit()
+    open("").check_shows(["seed 1 ", "1 of 7 pinned", "Welcome back."])
+    expect read_file_bytes("{machine.folder}/seed-1.damaged-1") == damaged
   })
 }
