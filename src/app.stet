@@ -12,6 +12,17 @@ const no_piece = "No piece looks like that. Is it sharp, with its bottom edge on
 pub type Screen = strand | sweater
 pub type Dialog = help | confirm_quit
 
+// The basket as it's shown. The saves are frozen because the app is copied at every key.
+pub data Listing { saves: Frozen<List<Save>>, selected: Size = 0, notice: Text = "" }
+
+fn Listing.load() -> Listing {
+  saves = basket.list() catch _ {
+    return Listing { saves: Frozen.of(List<Save>()), notice: "The save folder couldn't be read." }
+  }
+
+  Listing { saves: Frozen.of(saves) }
+}
+
 pub data App {
   seed: u32,
   game: Game,
@@ -21,6 +32,7 @@ pub data App {
   screen: Screen = :strand,
   side: Side = :front,  // the side of the sweater that faces up
   notice: Text = "",
+  listing: Listing? = none,  // covers the screen and its notice while the basket is open
   dialog: Dialog? = none,
 }
 
@@ -66,6 +78,11 @@ pub fn App.save_changes(edit self) {
 
 pub fn App.has_unsaved_pin(self) -> Bool {
   @game.progress().pins.any(part => not @saved.pins.has(part))
+}
+
+pub fn App.open_basket(edit self) {
+  @save_changes()
+  @listing = Listing.load()
 }
 
 pub fn App.apply(edit self, move: game.Move) {

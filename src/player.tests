@@ -1,6 +1,7 @@
 // A player who knows the answers.
 import ./fold { Setting }
 
+pub const escape = "\x1b"
 pub const up = "\x1b[A"
 pub const down = "\x1b[B"
 pub const right = "\x1b[C"

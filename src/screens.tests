@@ -37,3 +37,10 @@ pub fn square(colors: Grid<Color>, left: Int, top: Int, side: Int) -> u8 {
 
   code
 }
+
+// The basket's entries that are in view, with single spaces.
+pub fn listed(frame: Frame) -> List<Text> {
+  screen = frame.text()
+  entries = screen.lines().filter(line => line.starts_with("seed "))
+  entries.map(line => line.first_bytes(30).words().list().join(" "))
+}

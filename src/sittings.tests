@@ -75,6 +75,8 @@ test "the folding is saved however the game is interrupted" {
     again = open("")
     again.check_shows(["seed 2 "])
     again.check_setting(500, 20, 3, 2)
+    again.press("b")
+    expect again.listed() == ["seed 2 0 of 7 pinned"]
   })
 }
 
@@ -168,7 +170,10 @@ test "a damaged save is passed over, and set aside when its seed is asked for" {
     var rng = random.new(1)
     damaged: List<u8> = each(copy whole[..whole.size / 2], [], whole.map(_ => u8(rng.below(256))))
     write_file(save_path(1), damaged)
-    open("").check_shows(["seed 2 ", "1 of 7 pinned"])
+    other = open("")
+    other.check_shows(["seed 2 ", "1 of 7 pinned"])
+    other.press("b")
+    expect other.listed() == ["seed 2 1 of 7 pinned"]
 
     afresh = begin(1)
     afresh.check_shows(["That save was damaged, and has been set aside."])

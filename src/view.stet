@@ -2,6 +2,7 @@
 import extra/term_ui as ui
 import extra/tui { Key, Style }
 import ./app { App }
+import ./basket_view
 import ./game { Move }
 import ./puzzle { keeps_progress }
 import ./strand_view
@@ -51,15 +52,10 @@ pub fn show(edit app: App) {
   claim keeps_progress((old app).game.sweater.puzzle, app.game.sweater.puzzle)
 
   title_line(app)
-  match app.screen {
-    :strand => strand_screen(edit app)
-    :sweater => sweater_screen(edit app)
-  }
-
-  if ui.is_pressed(:char(' '), help: "turn it over") { app.turn_over() }
+  if app.listing is none { game_screen(edit app) } else { basket_screen(edit app) }
   if ui.is_pressed(:char('?'), help: "help") { app.dialog = :help }
   if ui.is_pressed(:char('q'), help: "quit") { ask_to_quit(edit app) }
-  ui.label(app.notice, style: Style { color: :yellow })
+  ui.label(app.listing?.notice else app.notice, style: Style { color: :yellow })
   ui.key_help()
 
   match app.dialog {
@@ -82,6 +78,16 @@ fn title_line(app: App) {
   })
 }
 
+fn game_screen(edit app: App) {
+  match app.screen {
+    :strand => strand_screen(edit app)
+    :sweater => sweater_screen(edit app)
+  }
+
+  if ui.is_pressed(:char(' '), help: "turn it over") { app.turn_over() }
+  if ui.is_pressed(:char('b'), help: "basket") { app.open_basket() }
+}
+
 fn strand_screen(edit app: App) {
   strand_view.show(app.game, app.side, app.palette)
   for (key, move) in moves {
@@ -100,6 +106,12 @@ fn sweater_screen(edit app: App) {
       or ui.is_pressed(:escape) {
     app.go_to(:strand)
   }
+}
+
+fn basket_screen(edit app: App) {
+  edit listing = app.listing else return
+  basket_view.show(edit listing, app.palette)
+  if ui.is_pressed(:escape, help: "back") or ui.is_pressed(:char('b')) { app.listing = none }
 }
 
 fn ask_to_quit(edit app: App) {

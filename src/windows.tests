@@ -4,6 +4,7 @@ import server/scenarios { HostProcess, start_command, wait }
 import ./fold { Setting, Shape }
 import ./main
 import ./player { keys_for }
+import ./screens
 
 pub fn on_a_machine(scene: fn()) {
   scenarios.run(main.main, autostart: false, settings: ["XDG_STATE_HOME=state"], scene)
@@ -48,6 +49,8 @@ pub fn Window.frame(self) -> Frame {
 }
 
 pub fn Window.text(self) -> Text { @frame().text() }
+
+pub fn Window.listed(self) -> List<Text> { screens.listed(@frame()) }
 
 pub fn Window.check_shows(self, texts: [Text]) {
   screen = @text()

@@ -1,0 +1,89 @@
+import system { FakeDisk }
+import extra/tui { Frame }
+import ./app { App }
+import ./basket
+import ./game { Game, Progress }
+import ./machine
+import ./player { down, escape, up }
+import ./screens { listed }
+import ./view
+
+with Env = machine.environment(), Fs, Disk, FileInfo, FileControl = FakeDisk.new()
+
+fn keep(seed: u32, pins: [Part]) {
+  basket.keep(seed, Progress { ..Game.new(seed).progress(), pins })
+}
+
+fn press(edit app: App, keys: Str) -> Frame {
+  var session = ui.Session.new((80, 24))
+  session.send_keys(keys, uses_alt: false)
+  session.render((edit provider) => with ui.View = edit provider { view.show(edit app) })
+}
+
+fn frame_after(keys: Str) -> Frame {
+  var app = App.new(1)
+  press(edit app, keys)
+}
+
+test "an empty basket says so" {
+  expect frame_after("b" + each("", up, down, "\r", "x", "xy"))
+    .text()
+    .contains("Your basket is empty.")
+  expect not Fs.is_folder("state")
+}
+
+test "a basket that can't be read says so" {
+  keep(2, [])
+  Fs.denied = [machine.folder]
+  expect frame_after("b").text().contains("The save folder couldn't be read.")
+}
+
+test "opening the basket saves a changed sweater, which comes first" {
+  keep(4294967295, [:collar, :back_body])
+  keep(0, Part.all)
+  others: List<Text> = ["seed 0 finished", "seed 4294967295 2 of 7 pinned"]
+  expect listed(frame_after("b")) == others
+  expect listed(frame_after("+b")) == ["seed 1 0 of 7 pinned"] + others
+}
+
+test "Esc or b goes back to where the player was, and no dial has turned" {
+  keep(2, [])
+  before = each("\r", "\t ")
+  expect frame_after("{before}b{up}+rt \t{each(escape, "b")}").runs() == frame_after(before).runs()
+}
+
+test "a long list scrolls, and the selection stops at its ends" {
+  for seed in reverse 100..130 { keep(u32(seed), []) }
+  (keys, seed) = each(("", 100), (up, 100), (down.repeat(25) + up, 124), (down.repeat(40), 129))
+  expect ui.highlighted_text(frame_after("b{keys}")).starts_with("seed {seed} ")
+}
+
+test "the selected sweater's front is beside the list, as far as it's pinned" {
+  pins: List<Part> = each([:front_yoke, :back_body], copy Part.all)
+  keep(2, pins)
+  keep(3, [])
+  palette: ColorSupport = each(:ansi256, :ansi16)
+  var app = App { ..App.new(1), palette, side: :back }
+  dots = screens.dots(press(edit app, "b{down}"))
+
+  // The small sweater beside the strand is checked stitch by stitch in sweater_view.tests.
+  beside_strand = screens.dots(screens.draw(App { ..App.open(2), palette, screen: :strand }))
+  for y in 0..20 {
+    for x in 0..39 {
+      expect dots.at(37 + x, 14 + y) == beside_strand.at(41 + x, 22 + y)
+    }
+  }
+}
+
+test "the basket can be drawn at any size" (columns: u8, rows: u8) {
+  run_as_written()
+  keep(2, [:collar])
+  var app = App.new(1)
+  app.open_basket()
+  _ = screens.draw(app, (Int(columns), Int(rows)))
+}
+
+test "every screen's keys fit on its last line" {
+  keep(2, [])
+  expect frame_after(each("", "\t", "b")).text().trim_end().ends_with("q quit")
+}
