@@ -10,7 +10,7 @@ import ./save { Save }
 const no_piece = "No piece looks like that. Is it sharp, with its bottom edge on the first row?"
 
 pub type Screen = strand | sweater
-pub type Dialog = help | confirm_quit
+pub type Dialog = help | confirm_quit | confirm_resume(seed: u32)
 
 // The basket as it's shown. The saves are frozen because the app is copied at every key.
 pub data Listing { saves: Frozen<List<Save>>, selected: Size = 0, notice: Text = "" }
@@ -58,10 +58,14 @@ fn App.resumed(kept: Save) -> App {
   App {
     seed: kept.seed,
     saved: restored.progress(),
+    screen: first_screen(restored),
     game: restored,
-    screen: if kept.progress.is_finished() { :sweater } else { :strand },
     notice: "Welcome back.",
   }
+}
+
+fn first_screen(resumed: Game) -> Screen {
+  if resumed.sweater.puzzle.is_solved() { :sweater } else { :strand }
 }
 
 pub fn App.save_changes(edit self) {
@@ -83,6 +87,27 @@ pub fn App.has_unsaved_pin(self) -> Bool {
 pub fn App.open_basket(edit self) {
   @save_changes()
   @listing = Listing.load()
+}
+
+pub fn App.ask_to_resume(edit self, seed: u32) {
+  @save_changes()
+  if seed == @seed { return @reopen() }
+  if @has_unsaved_pin() { @dialog = :confirm_resume(seed) } else { @switch_to(seed) }
+}
+
+pub fn App.switch_to(edit self, seed: u32) { @take_up(App.open(seed)) }
+
+// Brings in what another window has saved, and loses nothing that this one couldn't save.
+fn App.reopen(edit self) {
+  opened = App.open(@seed)
+  folding = if @game.progress() == @saved { opened.saved } else { @game.progress() }
+  @game.restore(Progress { ..folding, pins: opened.saved.pins })
+  @take_up(App { ..opened, game: @game, screen: first_screen(@game) })
+}
+
+// Keeps just what belongs to the window, and not to a sweater.
+fn App.take_up(edit self, take other: App) {
+  self = App { ..other, palette: @palette, has_save_failed: @has_save_failed }
 }
 
 pub fn App.apply(edit self, move: game.Move) {

@@ -4,7 +4,7 @@ import ./app { App }
 import ./basket
 import ./game { Game, Progress }
 import ./machine
-import ./player { down, escape, up }
+import ./player { down, escape, keys_for, up }
 import ./screens { listed }
 import ./view
 
@@ -86,4 +86,64 @@ test "the basket can be drawn at any size" (columns: u8, rows: u8) {
 test "every screen's keys fit on its last line" {
   keep(2, [])
   expect frame_after(each("", "\t", "b")).text().trim_end().ends_with("q quit")
+}
+
+fn pin_front_yoke() -> Text {
+  keys_for(Game.new(1).sweater.puzzle.pieces[0].knitted_as) + "\r"
+}
+
+test "resuming another sweater asks first if a pin couldn't be saved" {
+  keep(2, [:collar, :back_body])
+  Fs.free_bytes = 0
+  var app = App.new(1)
+  _ = press(edit app, "{pin_front_yoke()}b")
+  before = copy app
+  expect press(edit app, "\r").text().contains("Your pins won't be kept.")
+  _ = press(edit app, each("n", escape))
+  expect app == before
+
+  _ = press(edit app, "\ry")
+  expect app == App { ..App.open(2), has_save_failed: true }
+}
+
+test "it doesn't ask if only the folding is lost" {
+  keep(2, [])
+  Fs.free_bytes = 0
+  expect frame_after("+b\r").text().contains("Welcome back.")
+}
+
+test "nor if the pin can be saved by now" {
+  keep(2, [])
+  Fs.free_bytes = 0
+  var app = App.new(1)
+  _ = press(edit app, "{pin_front_yoke()}b")
+  Fs.free_bytes = 1_000_000
+  _ = press(edit app, "\r")
+  expect app == App.open(2) and App.open(1).saved.pins == [:front_yoke]
+}
+
+test "resuming the open sweater brings in what another window has saved since" {
+  var app = App.new(1)
+  _ = press(edit app, "{pin_front_yoke()}b")
+  keep(1, Part.all[1..each(2, 7)])
+  _ = press(edit app, "\r")
+  expect app == App.open(1)
+}
+
+test "resuming the open sweater keeps the pin and the folding that couldn't be saved" {
+  var app = App.new(1)
+  keep(1, [:collar])
+  Fs.free_bytes = 0
+  screen = press(edit app, "{pin_front_yoke()}b\r").text()
+  expect screen.contains("not saved  2 of 7 pinned") and screen.contains("Start    691 of")
+  expect press(edit app, "q").text().contains("Your pins won't be kept.")
+}
+
+test "a save that's damaged while it's listed begins afresh" {
+  keep(2, [:collar])
+  var app = App.new(1)
+  _ = press(edit app, "b")
+  Fs.write_file(machine.save_path(2), "moths")
+  expect press(edit app, "\r\r").text().contains("That save was damaged")
+  expect app.game == Game.new(2)
 }

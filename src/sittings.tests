@@ -2,7 +2,7 @@
 import random
 import server/scenarios { becomes_true, read_file_bytes, remove_file, write_file }
 import ./machine { save_path }
-import ./player { right, up }
+import ./player { down, escape, right, up }
 import ./windows { begin, go_to, on_a_machine, open }
 
 with scenarios
@@ -181,5 +181,28 @@ test "a damaged save is passed over, and set aside when its seed is asked for" {
     afresh.quit()
     open("").check_shows(["seed 1 ", "1 of 7 pinned", "Welcome back."])
     expect read_file_bytes("{machine.folder}/seed-1.damaged-1") == damaged
+  })
+}
+
+// Returns a window that has gone from seed 2 to the finished seed 1.
+fn switch_sweaters() -> windows.Window {
+  pin_a_piece_of_seed_2()
+  finish_seed_1()
+  window = open("")
+  window.press("b")
+  expect window.listed() == ["seed 1 finished", "seed 2 1 of 7 pinned"]
+  window.press(escape)
+  window.press("{right}b")
+  expect window.listed() == ["seed 2 1 of 7 pinned", "seed 1 finished"]
+  window.press("{down}\r")
+  window
+}
+
+test "Enter in the basket resumes the selected sweater" {
+  on_a_machine(() => {
+    window = switch_sweaters()
+    window.check_shows(["seed 1 ", "The front", "7 of 7 pinned", "Welcome back."])
+    expect window.frame().runs() == open("--seed 1").frame().runs()
+    open("--seed 2").check_setting(610, 28, 0, 0)
   })
 }

@@ -60,7 +60,10 @@ pub fn show(edit app: App) {
 
   match app.dialog {
     some(:help) => help_dialog(edit app)
-    some(:confirm_quit) => quit_dialog(edit app)
+    some(:confirm_quit) => if agrees_to_leave(edit app, "quit", "keep playing") { ui.quit() }
+    some(:confirm_resume(seed)) => {
+      if agrees_to_leave(edit app, "resume seed {seed}", "go back") { app.switch_to(seed) }
+    }
     none => {}
   }
 }
@@ -111,6 +114,10 @@ fn sweater_screen(edit app: App) {
 fn basket_screen(edit app: App) {
   edit listing = app.listing else return
   basket_view.show(edit listing, app.palette)
+  if listing.saves.value.get(listing.selected)?.seed is some(seed) {
+    if ui.is_pressed(:enter, help: "resume") { app.ask_to_resume(seed) }
+  }
+
   if ui.is_pressed(:escape, help: "back") or ui.is_pressed(:char('b')) { app.listing = none }
 }
 
@@ -131,16 +138,27 @@ fn help_dialog(edit app: App) {
   })
 }
 
-fn quit_dialog(edit app: App) {
+fn agrees_to_leave(edit app: App, yes: Str, no: Str) -> Bool {
   is_finished = app.game.sweater.puzzle.is_solved()
   title = if is_finished { "Leave the sweater?" } else { "Leave the sweater unfinished?" }
-  ui.dialog("quit", title, gap: 1, () => {
-    ui.text("Your pins won't be kept.")
-    if ui.is_pressed(:char('y'), help: "quit") { ui.quit() }
-    if ui.is_pressed(:char('n'), help: "keep playing") or ui.is_pressed(:escape) {
+  agrees(edit app, Question { title, warning: "Your pins won't be kept.", yes, no })
+}
+
+// `yes` and `no` say what each answer does.
+data Question { title: Str, warning: Str, yes: Str, no: Str }
+
+// Shows a question until it's answered, and returns true when y is pressed.
+fn agrees(edit app: App, question: Question) -> Bool {
+  var is_agreed = false
+  ui.dialog("question", question.title, gap: 1, () => {
+    ui.text(question.warning)
+    is_agreed = ui.is_pressed(:char('y'), help: question.yes)
+    if is_agreed or ui.is_pressed(:char('n'), help: question.no) or ui.is_pressed(:escape) {
       app.dialog = none
     }
 
     ui.key_help()
   })
+
+  is_agreed
 }
