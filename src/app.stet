@@ -10,17 +10,18 @@ import ./save { Save }
 const no_piece = "No piece looks like that. Is it sharp, with its bottom edge on the first row?"
 
 pub type Screen = strand | sweater
-pub type Dialog = help | confirm_quit | confirm_resume(seed: u32)
+pub type Dialog = help | confirm_quit | confirm_resume(seed: u32) | confirm_unravel(seed: u32)
 
 // The basket as it's shown. The saves are frozen because the app is copied at every key.
 pub data Listing { saves: Frozen<List<Save>>, selected: Size = 0, notice: Text = "" }
 
-fn Listing.load() -> Listing {
+// Selects the last sweater if the list no longer reaches `selected`.
+fn Listing.load(selected: Size) -> Listing {
   saves = basket.list() catch _ {
     return Listing { saves: Frozen.of(List<Save>()), notice: "The save folder couldn't be read." }
   }
 
-  Listing { saves: Frozen.of(saves) }
+  Listing { selected: min(selected, max(saves.size - 1, 0)), saves: Frozen.of(saves) }
 }
 
 pub data App {
@@ -86,7 +87,7 @@ pub fn App.has_unsaved_pin(self) -> Bool {
 
 pub fn App.open_basket(edit self) {
   @save_changes()
-  @listing = Listing.load()
+  @listing = Listing.load(selected: 0)
 }
 
 pub fn App.ask_to_resume(edit self, seed: u32) {
@@ -103,6 +104,17 @@ fn App.reopen(edit self) {
   folding = if @game.progress() == @saved { opened.saved } else { @game.progress() }
   @game.restore(Progress { ..folding, pins: opened.saved.pins })
   @take_up(App { ..opened, game: @game, screen: first_screen(@game) })
+}
+
+pub fn App.unravel(edit self, seed: u32) {
+  selected = @listing?.selected else return
+  basket.remove(seed) catch _ {
+    @listing = Listing { ..Listing.load(selected), notice: "Seed {seed} couldn't be unraveled." }
+    return
+  }
+
+  if seed == @seed { @take_up(App.new(seed)) }
+  @listing = Listing.load(selected)
 }
 
 // Keeps just what belongs to the window, and not to a sweater.

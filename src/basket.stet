@@ -113,3 +113,11 @@ pub fn keep(seed: u32, progress: Progress) {
   kept = Save { seed, serial: save.next_serial(saves_in(folder)), progress: merged }
   folder.save(file_name(seed), kept.encode())
 }
+
+// Removes a sweater's save, unless it has been damaged, in which case it's set aside.
+pub fn remove(seed: u32) {
+  if existing_folder() is none { return }
+  folder = Folder.open_to_edit(place())
+  _lock = folder.lock(longest_wait)
+  if look_up_or_set_aside(folder, seed) is :saved(_) { folder.remove(file_name(seed)) }
+}

@@ -92,3 +92,12 @@ test "an unused seed has no save, whole or damaged" {
   Fs.write_file(save_path(6), "")
   expect [4, 5, 6, 7].map(from => unused_seed(u32(from))) == [4, 7, 7, 7]
 }
+
+test "removing a save that has gone does nothing, and one that's damaged is set aside" {
+  remove(1)
+  expect not Fs.is_folder("state")
+  Fs.write_file(save_path(1), "moths")
+  remove(1)
+  remove(1)
+  expect Fs.files.keys() == ["{machine.folder}/seed-1.damaged-1"]
+}

@@ -1,3 +1,4 @@
+import io
 import system { FakeDisk }
 import extra/tui { Frame }
 import ./app { App }
@@ -146,4 +147,31 @@ test "a save that's damaged while it's listed begins afresh" {
   Fs.write_file(machine.save_path(2), "moths")
   expect press(edit app, "\r\r").text().contains("That save was damaged")
   expect app.game == Game.new(2)
+}
+
+test "unraveling another sweater leaves the open one as it was" {
+  keep(2, [])
+  keep(3, [:collar])
+  var app = App.new(1)
+  before = press(edit app, pin_front_yoke())
+  after = press(edit app, "b{down}xy")
+  expect listed(after) == ["seed 1 1 of 7 pinned", "seed 2 0 of 7 pinned"]
+  expect ui.highlighted_text(after).starts_with("seed 2 ")
+  expect press(edit app, "b").runs() == before.runs()
+}
+
+test "unraveling the last sweater empties the basket, until another window saves it again" {
+  var other = App.new(1)
+  _ = press(edit other, pin_front_yoke())
+  expect frame_after("bxy").text().contains("Your basket is empty.")
+  expect listed(press(edit other, "\t+b")) == ["seed 1 1 of 7 pinned"]
+}
+
+test "a sweater whose save can't be removed keeps its pins" {
+  var app = App.new(1)
+  _ = press(edit app, "{pin_front_yoke()}b")
+  _lock = io.lock("state/unraveled-sweater/")
+  after = press(edit app, "xy")
+  expect after.text().contains("Seed 1 couldn't be unraveled.")
+  expect listed(after) == ["seed 1 1 of 7 pinned"] and app.game.progress().pins == [:front_yoke]
 }

@@ -206,3 +206,24 @@ test "Enter in the basket resumes the selected sweater" {
     open("--seed 2").check_setting(610, 28, 0, 0)
   })
 }
+
+test "unraveling the open sweater starts it afresh, and leaves the other alone" {
+  on_a_machine(() => {
+    window = switch_sweaters()
+    window.press("b{down}")
+    before = window.frame().runs()
+    window.press("x")
+    window.check_shows(["Unravel seed 1 again?"])
+    window.press(each("n", escape))
+    expect window.frame().runs() == before and read_file_bytes(save_path(1)) is not none
+
+    window.press("xy")
+    expect window.listed() == ["seed 2 1 of 7 pinned"]
+    window.press(escape)
+    window.check_shows(["seed 1 ", "0 of 7 pinned"])
+    window.check_setting(0, 24, 0, 0)
+    afresh = window.frame().runs()
+    window.quit()
+    expect begin(1).frame().runs() == afresh
+  })
+}

@@ -39,6 +39,8 @@ const help = """
   t T             set how often a sleeve widens above its cuff
   Enter           pin it, with its bottom edge on the first row
   0  Home  End    clear ribbing and taper, or jump to an end
+  b               open the basket, where your sweaters are saved:
+                  Enter resumes one, and x unravels it again
 
   The hint is how well neighboring rows agree, in the lowest {strand_view.metered_rows}.
   Each row's lamp shows the same for it and the row below.
@@ -64,6 +66,7 @@ pub fn show(edit app: App) {
     some(:confirm_resume(seed)) => {
       if agrees_to_leave(edit app, "resume seed {seed}", "go back") { app.switch_to(seed) }
     }
+    some(:confirm_unravel(seed)) => if agrees_to_unravel(edit app, seed) { app.unravel(seed) }
     none => {}
   }
 }
@@ -116,6 +119,7 @@ fn basket_screen(edit app: App) {
   basket_view.show(edit listing, app.palette)
   if listing.saves.value.get(listing.selected)?.seed is some(seed) {
     if ui.is_pressed(:enter, help: "resume") { app.ask_to_resume(seed) }
+    if ui.is_pressed(:char('x'), help: "unravel") { app.dialog = :confirm_unravel(seed) }
   }
 
   if ui.is_pressed(:escape, help: "back") or ui.is_pressed(:char('b')) { app.listing = none }
@@ -142,6 +146,16 @@ fn agrees_to_leave(edit app: App, yes: Str, no: Str) -> Bool {
   is_finished = app.game.sweater.puzzle.is_solved()
   title = if is_finished { "Leave the sweater?" } else { "Leave the sweater unfinished?" }
   agrees(edit app, Question { title, warning: "Your pins won't be kept.", yes, no })
+}
+
+fn agrees_to_unravel(edit app: App, seed: u32) -> Bool {
+  title = "Unravel seed {seed} again?"
+  agrees(edit app, Question {
+    title,
+    warning: "All its pins will come out.",
+    yes: "unravel",
+    no: "keep it",
+  })
 }
 
 // `yes` and `no` say what each answer does.

@@ -202,7 +202,7 @@ test "a window that's too small says so" {
 
 test "the help fits the screen, and the Enter that closes it pins nothing" {
   expect help.lines().all(line => screen_after("?").contains(line))
-  expect screen_after("?").contains("green lamp")
+  expect screen_after("?").contains("green lamp") and screen_after("?").contains("open the basket")
   expect screen_after("?" + each("\r", "?", "\x1b")) == screen_after("")
 }
 
