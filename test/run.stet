@@ -16,7 +16,7 @@ fn wait_for(terminal: net.Conn, edit screen: tui.Pane, text: Str) {
   }
 }
 
-fn main() {
+fn start() -> exec.Child {
   program = settings.program("PROGRAM") else panic("PROGRAM isn't set")
   options = exec.Start {
     input: :terminal,
@@ -33,6 +33,11 @@ fn main() {
 
   // To pass arguments, write "{program} ARG" in place of `program`.
   :started(child) = exec.start(program, options) else panic("it didn't start")
+  child
+}
+
+fn widen_and_close_the_terminal() {
+  child = start()
   terminal = Exec.stream(child, :input) else panic("it has no terminal")
   var screen = tui.Pane.new(80, 24, 0)
   wait_for(terminal, edit screen, "How to play")
@@ -48,9 +53,26 @@ fn main() {
     panic("the wool's colors didn't reach the terminal")
   }
 
+  Net.close(terminal)
+  if tasks.limit_waits(20s, () => exec.wait_for_end(child)) is not :killed(_) {
+    panic("it didn't end by the hangup's signal")
+  }
+}
+
+fn resume_and_quit() {
+  child = start()
+  terminal = Exec.stream(child, :input) else panic("it has no terminal")
+  var screen = tui.Pane.new(80, 24, 0)
+  wait_for(terminal, edit screen, "Welcome back.")
+  wait_for(terminal, edit screen, "25 stitches")
   terminal.add("q".bytes)
 
   // Read to the end, since it can't end while the terminal's buffer is full.
   while tasks.limit_waits(10s, () => terminal.next()) is not none {}
   if not exec.wait_for_end(child) is :exited(0) { panic("it didn't end cleanly") }
+}
+
+fn main() {
+  widen_and_close_the_terminal()
+  resume_and_quit()
 }

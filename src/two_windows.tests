@@ -1,0 +1,104 @@
+// Two windows act in any order on a disk that fills and empties. After each step, they and the
+// basket have to agree with a plain model of the rules.
+import system { FakeDisk }
+import ./app { App }
+import ./basket
+import ./game { Game }
+import ./machine
+import ./winning
+import ./fold
+
+with Env = machine.environment(), Fs, Disk, FileInfo, FileControl = FakeDisk.new()
+
+type Seed = u32 where it < 2
+type PieceIndex = Int where 0 <= it < 7
+type Step = pin(PieceIndex) | scroll(i8) | save | resume(Seed) | unravel(Seed) | fill_disk(Bool)
+
+// What a player can see of a sweater.
+data Seen { pins: Set<Int>, folding: (fold.Setting, Bool) }
+
+fn seen(current: Game) -> Seen {
+  pins = [0, 1, 2, 3, 4, 5, 6].filter(index => current.sweater.puzzle.pieces[index].is_pinned)
+  Seen { pins: Set.of(pins), folding: (current.setting, current.is_turned) }
+}
+
+data ModelBasket { latest_first: List<(u32, Seen)> = [], is_full: Bool = false }
+data ModelWindow { seed: u32, now: Seen, saved: Seen }
+
+fn ModelBasket.open(self, seed: u32) -> ModelWindow {
+  for (other, kept) in @latest_first {
+    if other == seed { return ModelWindow { seed, now: kept, saved: kept } }
+  }
+
+  ModelWindow { seed, now: seen(Game.new(seed)), saved: seen(Game.new(seed)) }
+}
+
+fn ModelBasket.remove(edit self, seed: u32) { @latest_first.retain(entry => entry.0 != seed) }
+
+fn ModelBasket.save(edit self, edit window: ModelWindow) {
+  if @is_full or window.now == window.saved { return }
+  pins = @open(window.seed).now.pins.union(window.now.pins)
+  @remove(window.seed)
+  @latest_first.insert(0, (window.seed, Seen { ..window.now, pins }))
+  window.saved = window.now
+}
+
+fn ModelBasket.resume(self, edit window: ModelWindow, seed: u32) {
+  var opened = @open(seed)
+  if seed == window.seed {
+    opened.now.pins.add_all(window.now.pins)
+    if window.now != window.saved { opened.now.folding = window.now.folding }
+  }
+
+  window = opened
+}
+
+fn take_step(edit real: App, edit window: ModelWindow, edit model: ModelBasket, step: Step) {
+  if step is :save | :resume(_) | :unravel(_) {
+    real.open_basket()
+    model.save(edit window)
+  }
+
+  match step {
+    :pin(index) => {
+      winning.turn_dials(edit real.game, real.game.sweater.puzzle.pieces[index].knitted_as)
+      real.pin()
+      window.now.folding = seen(real.game).folding
+      if window.now.pins.has(index) { return }
+      window.now.pins.add(index)
+      model.save(edit window)
+    }
+    :scroll(rows) => {
+      real.apply(:scroll(rows))
+      window.now.folding = seen(real.game).folding
+    }
+    :save => {}
+    :resume(seed) => {
+      real.dialog = none
+      real.ask_to_resume(seed)
+      asks = seed != window.seed and not window.saved.pins.has_all(window.now.pins)
+      expect (real.dialog == :confirm_resume(seed)) == asks
+      if asks { real.switch_to(seed) }
+      model.resume(edit window, seed)
+    }
+    :unravel(seed) => {
+      real.unravel(seed)
+      model.remove(seed)
+      if seed == window.seed { window = model.open(seed) }
+    }
+    :fill_disk(is_full) => model.is_full = is_full
+  }
+}
+
+test "two windows and their basket follow the model" (steps: List<(Bool, Step)>) {
+  run_as_written()  // The model says exactly which saves fail. mishaps.tests has the other faults.
+  var apps = [App.new(0), App.new(0)], model = ModelBasket {}
+  var windows = [model.open(0), model.open(0)]
+  for (is_first, step) in steps {
+    which = if is_first { 0 } else { 1 }
+    Fs.free_bytes = if model.is_full { 0 } else { 1_000_000 }
+    take_step(edit apps[which], edit windows[which], edit model, step)
+    expect apps[which].seed == windows[which].seed and seen(apps[which].game) == windows[which].now
+    expect basket.list().map(kept => (kept.seed, seen(kept.game()))) == model.latest_first
+  }
+}
