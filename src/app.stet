@@ -5,6 +5,7 @@ import ./game { Game, Progress }
 import ./knitting { shows }
 import ./near_miss { NearMiss, cuts_off_ribbing, fits, fits_best }
 import ./pattern { Part, Side }
+import ./puzzle { keeps_progress }
 import ./save { Save }
 
 const no_piece = "No piece looks like that. Is it sharp, with its bottom edge on the first row?"
@@ -35,6 +36,12 @@ pub data App {
   notice: Text = "",
   listing: Listing? = none,  // covers the screen and its notice while the basket is open
   dialog: Dialog? = none,
+}
+
+// It's the same sweater, with every pin that it had.
+pub spec fn carries_on(before: App, after: App) -> Bool {
+  after.seed == before.seed
+    and keeps_progress(before.game.sweater.puzzle, after.game.sweater.puzzle)
 }
 
 pub fn App.new(seed: u32) -> App {
@@ -70,6 +77,18 @@ fn first_screen(resumed: Game) -> Screen {
 }
 
 pub fn App.save_changes(edit self) {
+  spec current = (old @game).progress()
+  claim before basket.keep(seed, kept) { seed == old @seed and kept == current }
+
+  // A change is saved, or else the player is told that it wasn't.
+  claim if current == old @saved {
+    basket.keep never called and self == old self
+  } else if basket.keep returned _ {
+    self == App { ..old self, saved: current, has_save_failed: false }
+  } else {
+    basket.keep called and self == App { ..old self, has_save_failed: true }
+  }
+
   progress = @game.progress()
   if progress == @saved { return }
   basket.keep(@seed, progress) catch _ {
@@ -82,6 +101,10 @@ pub fn App.save_changes(edit self) {
 }
 
 pub fn App.has_unsaved_pin(self) -> Bool {
+  claim result == any piece in @game.sweater.puzzle.pieces {
+    piece.is_pinned and not @saved.pins.has(piece.part)
+  }
+
   @game.progress().pins.any(part => not @saved.pins.has(part))
 }
 
@@ -92,11 +115,14 @@ pub fn App.open_basket(edit self) {
 
 pub fn App.ask_to_resume(edit self, seed: u32) {
   @save_changes()
-  if seed == @seed { return @reopen() }
-  if @has_unsaved_pin() { @dialog = :confirm_resume(seed) } else { @switch_to(seed) }
+  if seed != @seed and @has_unsaved_pin() { @dialog = :confirm_resume(seed) } else { @resume(seed) }
 }
 
-pub fn App.switch_to(edit self, seed: u32) { @take_up(App.open(seed)) }
+pub fn App.resume(edit self, seed: u32) {
+  claim if seed == old @seed { carries_on(old self, self) }
+
+  if seed == @seed { @reopen() } else { @take_up(App.open(seed)) }
+}
 
 // Brings in what another window has saved, and loses nothing that this one couldn't save.
 fn App.reopen(edit self) {
@@ -139,6 +165,9 @@ pub fn App.turn_over(edit self) {
 pub fn App.pin(edit self) {
   // Unless it pins a piece, it costs the player nothing, not even their place.
   claim if @game.sweater == old @game.sweater { @game == old @game }
+
+  // By the time a pin is announced, it has been saved, or the title line says that it hasn't.
+  claim before App.show_off(shown, _) { shown.has_save_failed or not shown.has_unsaved_pin() }
 
   // A pin, and the news that it has been made already, come before a near miss.
   spec puzzle = (old @game).sweater.puzzle

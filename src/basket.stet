@@ -3,6 +3,7 @@
 import io { Folder }
 import settings
 import ./game { Progress }
+import ./pattern { Part }
 import ./save { Save }
 
 // A window that's suspended while it has the lock mustn't freeze the others.
@@ -103,6 +104,17 @@ fn set_aside(seed: u32) -> Found {
 
 // Saves a sweater as the latest, along with any pins that its save has already.
 pub fn keep(seed: u32, progress: Progress) {
+  claim if succeeds { Folder.save returned _ }
+
+  // It writes only this seed's file, and only once it knows what's there.
+  claim before Folder.save(_, name, contents, _, _) {
+    name == file_name(seed)
+      and last look_up_or_set_aside(_, seed) returned found
+      and any Save.encode(kept) returned text {
+        contents == text.bytes and kept.seed == seed and replaces(kept.progress, found, progress)
+      }
+  }
+
   folder = Folder.open_or_create(place())
   _lock = folder.lock(longest_wait)
   merged = match look_up_or_set_aside(folder, seed) {
@@ -114,8 +126,18 @@ pub fn keep(seed: u32, progress: Progress) {
   folder.save(file_name(seed), kept.encode())
 }
 
+// What's written has this window's folding, and just the pins that it or the save had.
+spec fn replaces(written: Progress, found: Found, own: Progress) -> Bool {
+  written.setting == own.setting and written.is_turned == own.is_turned and every part: Part {
+    written.pins.has(part)
+      == (own.pins.has(part) or (found is :saved(earlier) and earlier.progress.pins.has(part)))
+  }
+}
+
 // Removes a sweater's save, unless it has been damaged, in which case it's set aside.
 pub fn remove(seed: u32) {
+  claim before Folder.remove(_, name, _) { name == file_name(seed) }
+
   if existing_folder() is none { return }
   folder = Folder.open_to_edit(place())
   _lock = folder.lock(longest_wait)

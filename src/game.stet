@@ -37,6 +37,8 @@ pub fn Game.progress(self) -> Progress {
 pub fn Game.restore(edit self, progress: Progress) {
   require progress.setting.start <= @length()
 
+  claim @setting == progress.setting and @is_turned == progress.is_turned
+
   @sweater.puzzle.restore_pins(progress.pins)
   @setting = progress.setting
   @is_turned = progress.is_turned

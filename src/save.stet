@@ -12,10 +12,17 @@ pub data Save {
 pub Save is Json { is_saved = true }
 
 // It ends at its closing brace, so it can't be cut short and still be read.
-pub fn Save.encode(self) -> Text { json.encode(self) }
+pub fn Save.encode(self) -> Text {
+  // The text reads back as this save, and as no other.
+  claim json.spells(result, self)
+
+  json.encode(self)
+}
 
 // Returns none if the contents are damaged.
 pub fn decode(seed: u32, contents: [u8]) -> Save? {
+  claim if result is some(found) { found.seed == seed }
+
   found = json.decode_saved<Save>(contents) catch _ { return none }
   if found.seed == seed and found.makes_sense() { found } else { none }
 }
@@ -27,6 +34,13 @@ fn Save.makes_sense(self) -> Bool {
 }
 
 pub fn Save.game(self) -> Game {
+  // It has the pins that were saved and no others, and the same folding.
+  claim every part: Part {
+    result.sweater.puzzle.has_pinned(part) == @progress.pins.has(part)
+  }
+
+  claim result.setting == @progress.setting and result.is_turned == @progress.is_turned
+
   var resumed = Game.new(@seed)
   resumed.restore(@progress)
   resumed

@@ -78,7 +78,7 @@ fn take_step(edit real: App, edit window: ModelWindow, edit model: ModelBasket, 
       real.ask_to_resume(seed)
       asks = seed != window.seed and not window.saved.pins.has_all(window.now.pins)
       expect (real.dialog == :confirm_resume(seed)) == asks
-      if asks { real.switch_to(seed) }
+      if asks { real.resume(seed) }
       model.resume(edit window, seed)
     }
     :unravel(seed) => {

@@ -1,10 +1,10 @@
 // What the screen shows, and what each key does.
 import extra/term_ui as ui
 import extra/tui { Key, Style }
-import ./app { App }
+import ./app { App, carries_on }
+import ./basket
 import ./basket_view
 import ./game { Move }
-import ./puzzle { keeps_progress }
 import ./strand_view
 import ./sweater_view
 
@@ -50,8 +50,14 @@ const help = """
 
 // This runs again after every key or timer, so it changes the state only inside a handler.
 pub fn show(edit app: App) {
-  // No key, on any screen, changes the strand or unpins a piece.
-  claim keeps_progress((old app).game.sweater.puzzle, app.game.sweater.puzzle)
+  // No key, on any screen, changes the strand or unpins a piece, except by going to another
+  // sweater or unraveling this one.
+  claim carries_on(old app, app)
+    or any App.resume(_, seed) returned _ { seed != (old app).seed }
+    or any basket.remove(seed) returned _ { seed == (old app).seed }
+
+  // Nothing is unraveled until the player has said yes to a question that names its seed.
+  claim before basket.remove(seed) { agrees_to_unravel(_, seed) returned true }
 
   title_line(app)
   if app.listing is none { game_screen(edit app) } else { basket_screen(edit app) }
@@ -64,7 +70,7 @@ pub fn show(edit app: App) {
     some(:help) => help_dialog(edit app)
     some(:confirm_quit) => if agrees_to_leave(edit app, "quit", "keep playing") { ui.quit() }
     some(:confirm_resume(seed)) => {
-      if agrees_to_leave(edit app, "resume seed {seed}", "go back") { app.switch_to(seed) }
+      if agrees_to_leave(edit app, "resume seed {seed}", "go back") { app.resume(seed) }
     }
     some(:confirm_unravel(seed)) => if agrees_to_unravel(edit app, seed) { app.unravel(seed) }
     none => {}
@@ -85,6 +91,8 @@ fn title_line(app: App) {
 }
 
 fn game_screen(edit app: App) {
+  claim carries_on(old app, app)
+
   match app.screen {
     :strand => strand_screen(edit app)
     :sweater => sweater_screen(edit app)
@@ -115,6 +123,8 @@ fn sweater_screen(edit app: App) {
 }
 
 fn basket_screen(edit app: App) {
+  claim carries_on(old app, app) or any App.resume(_, seed) returned _ { seed != (old app).seed }
+
   edit listing = app.listing else return
   basket_view.show(edit listing, app.palette)
   if listing.saves.value.get(listing.selected)?.seed is some(seed) {
