@@ -32,11 +32,12 @@ None.
 - Leaving a sweater, by q or by resuming another, tries to save it, and asks first just if it has a pin that couldn't be saved. Ctrl-C saves and quits without asking, with 130.
 - A sweater counts as changed if its pins, setting or facing differ from when this window opened it or last saved it. So a move that I take back leaves no trace.
 - "Latest" goes by the order of the saves, whatever the clock said.
+- A save fails if another window keeps the folder busy for 2 seconds.
 - "not saved" stays until a save succeeds, even if I resume another sweater meanwhile.
 - The basket lists what was saved when I opened it, or last unraveled a sweater. Enter reads the save again, and acts as `--seed` does if it has gone or been damaged since.
 - Enter on the sweater that I'm playing brings in another window's pins, and keeps whatever I couldn't save.
 - Once I've unraveled the sweater that I'm playing, leaving the basket goes to its strand, with no help. If a save can't be removed, the basket says so, and nothing is unpinned.
-- A save is also damaged if it holds another seed's sweater, or isn't an ordinary file. It's set aside when its seed is opened, saved or unraveled, and never removed.
+- A save is also damaged if it holds another seed's sweater, or isn't an ordinary file. It's set aside when its seed is opened, saved or unraveled, and never removed. If it can't be moved, it stays where it is, and nothing is saved over it.
 - A save that can't be read, as for lack of permission, isn't damaged, and is never written over. It's left out of the basket. Its seed begins afresh with "That save couldn't be read.", and is "not saved" until it can be.
 - In 16 colors the table is blue, all missing pieces are one gray, and the lamps go from gray through red and yellow to white. The green lamp has the grass's color there.
 - With no terminal, or one without color, the program says so and exits with 1.

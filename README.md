@@ -3,8 +3,9 @@
 Someone painted a flock of sheep on a hand-knit sweater, and someone else unraveled it into one strand of about 6,000 colored units. Fold the strand back and forth into rows until a piece comes into focus, and pin it. There are seven to find: two yokes, two bodies, two sleeves and a collar.
 
     stet build
-    tmp/main            # a random sweater
-    tmp/main --seed 7   # the same sweater each time
+    tmp/main            # resume your latest unfinished sweater, or else begin a random one
+    tmp/main --seed 7   # resume that sweater, or begin it
+    tmp/main --new      # begin a random sweater that isn't in your basket
 
 It needs a terminal of 80 by 24 with color. It looks best in 256 colors, and has bolder dyes for 16. A larger window gives larger stitches.
 
@@ -21,6 +22,7 @@ Rows go from the bottom up, as on a knitting chart. Bring a piece into focus wit
 | 0 | Clear the ribbing and the taper |
 | Enter | Pin |
 | Tab, Space | See the sweater, and turn it over |
+| b | Open the basket |
 | ?, q | Help, quit |
 
 At the right width you see a double image, and at the right start it joins. The hint meter is the share of stitches in the lowest 14 rows that match the stitch under them, and the lamp beside each row shows the same for that row alone. Lamps brighten from gray to gold (or to white in 16 colors), and turn bright green at 100%. Green says only that two rows agree, and not that they're in a piece. A sheep doesn't match the grass under it, so a sharp piece usually reads 55% to 75%. A yoke often reads a little higher one row off, so find its bottom edge by eye, where the speckles end, or press Enter to ask. The collar is only four rows tall, so go by its lamps, and slide until all three are green.
@@ -35,6 +37,22 @@ If a piece that you haven't pinned is sharp, but begins one to four rows from th
 
 A sleeve widens above its cuff, so it may need a narrower width as you go down.
 
+## The basket
+Your pins, your setting and the way the folding faces are saved for each seed. That happens when you pin, when you open the basket, and on q, Ctrl-C, SIGTERM or a closed terminal. A sweater that you've only looked at isn't saved. If two windows have the same seed, the pins of both are kept, with the folding that was saved later.
+
+b lists your sweaters, the latest saved first, with the selected one's front beside them.
+
+| Keys | What they do |
+|-|-|
+| ↑ ↓ | Select a sweater |
+| Enter | Resume it |
+| x, then y | Unravel it again, which removes it and all its pins. If you're playing it, it starts afresh |
+| Esc or b, q | Go back, quit |
+
+Saves are kept in `$XDG_STATE_HOME/unraveled-sweater`, or else in `~/.local/state/unraveled-sweater`, with names such as `seed-7.json`.
+
+If a save fails, you play on, and the title line says "not saved" until one succeeds. If a pin couldn't be saved, q and resuming another sweater ask first. A damaged save is left out of the basket. Its seed begins afresh, and its contents stay in the folder, as `seed-7.damaged-1`.
+
 ## What's proved
 These hold for every call that returns. No move can panic. Elsewhere, indexes and arithmetic are checked at run time.
 - The rows that the game gives the screen and the meter are the strand, folded at your setting. Pulled straight, they're exactly the stretch that was folded. The rows under the start are the yarn just before it.
@@ -42,13 +60,18 @@ These hold for every call that returns. No move can panic. Elsewhere, indexes an
 - Every piece has a setting, within the dials' ranges, that restores it stitch for stitch. From any position, moves and pins can finish the sweater. Which key makes which move is only tested.
 - A pin succeeds exactly when the folding gives the picture of a piece that isn't pinned yet, whatever the setting, and whichever side the screen shows it from. It pins that piece and no other, or the taller if there are two.
 - When the folding shows no piece to pin, Enter tells of a near miss exactly when it shows an unpinned piece, or its mirror image, one to four rows off as above. Its direction, count and ribbing are right. If several fit, it takes the fewest rows, then "lower", then the taller piece. A pin, or "You've already pinned", comes first. How a near miss is put into words is only tested.
-- A refused pin leaves the game as it was, with "Nearly!" or without. No key, on any screen, changes the strand or unpins a piece.
+- A refused pin leaves the game as it was, with "Nearly!" or without. No key, on any screen, changes the strand or unpins a piece, except by resuming another sweater or unraveling this one. A sweater is unraveled only after a yes to the question about its seed, and only that seed's file is removed.
+- Before a pin is announced, it has been saved, or the game has been marked "not saved". Asked to save, the game tries just if the sweater has changed, under its own seed, and is marked "not saved" just if that fails. That the title line shows the mark is only tested.
+- A save is written to its own seed's file. It has this window's folding, and exactly the pins that this window has or that were read from the earlier save. Reading that file, and keeping other windows out meanwhile, are only tested.
+- A save's text stands for just what was saved. The sweater that's rebuilt from a save has its pins and no others, its setting and its facing.
 - The meter's counts are exactly the stitches that sit on another in the row below, and those that match it. Its percentage is the share that match, rounded down. Which rows it's given is only tested.
 - When the sweater is laid out, each stitch is a pinned piece's, in the place that the pattern gives it. Only an unpinned piece is marked as missing, and no stitch's place on the table is left bare. That those places are on the table is checked on every call, and that they fit together is only tested.
 - In 256 colors and in 16, no dye has the color of another, of the table or of a missing piece. That the right set reaches the terminal is only tested, and how the 16 look is up to its theme.
 
 ## What's only tested
 - What each key does, the dialogs and the messages, and starting and stopping on a terminal.
+- That the basket and each way of leaving save the sweater, which sweater opens at the start, the basket's order and picture, and what happens to a save that's damaged or can't be read.
+- That a pin outlasts a kill, a power cut or a failing disk, with two windows pinning at once on a simulated machine. Another test compares two windows that pin, save, resume and unravel in any order with a plain model.
 - What's drawn. Tests read the colors back from the screen. They compare the folding, its lamps and the 14-row meter with a separate model that knows only the strand and the setting, at five window sizes. They also check the map, the straight strand, and the sweater from half size to triple size. In 16 colors, they check only that the dyes stay apart, and the lamps of a collar and a cuff.
 - On a sample of seeds, that each piece has its own shape, that its own setting pins it and not another piece, that no other stretch of the strand shows it or its mirror image, and that together they rebuild the painting with every sheep whole.
 - On a sample of seeds and of foldings around each piece, that a near miss is found just where the piece really begins that far off on the strand. The proof goes only by the picture.
