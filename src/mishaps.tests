@@ -57,3 +57,14 @@ test "saves keep their order when the clock is set back" {
     expect window.listed() == [3, 1, 2].map(seed => "seed {seed} 0 of 7 pinned")
   })
 }
+
+test "SIGTERM in the middle of a slow save doesn't lose the pin" {
+  on_a_machine(() => {
+    window = resumed_at(Setting { start: 1659, shape: Shape { width: 26, ribbing: 4 } })
+    scenarios.set_disk_fault(:slow(200ms))
+    window.process.type_text("\r")
+    wait(100ms + 200ms * each(0..4))
+    window.process.signal(:term)
+    expect window.process.wait_for_exit(10s) == 143 and saved_pins(1) == [:front_yoke, :collar]
+  })
+}
