@@ -1,7 +1,7 @@
 # Notes
 
 ## Open questions
-None.
+- Should u after a pin take the pin out? A pin moves the setting, so it's a step, and u is to put things back "just as they were". But rule 5 says that a piece stays pinned. For now the rule wins: u brings back the folding from before the pin, and the piece stays pinned.
 
 ## Rules that must always hold
 1. However I fold the strand, its units stay in order, and none is lost or repeated.
@@ -15,6 +15,8 @@ None.
 9. A piece that I saw pinned is still pinned when I come back, however the game ended and whatever another window saved. The only exceptions are that I unraveled it, that the game said "not saved", or that something else damaged the save.
 10. A sweater comes back just as it was saved, with no pin that I didn't make, and nothing that I do to one sweater changes another.
 11. Whatever is in the save folder, the game starts, and I can finish my sweater.
+12. After any number of steps, as many presses of u bring back the folding that I had, facing the same way.
+13. The keys feel as quick after thousands of steps as after none.
 
 ## Other rules
 - A ribbed stitch takes two units, and shows the first.
@@ -24,6 +26,8 @@ None.
 - For "Nearly!", as for a pin, only the picture counts. Unlike for a pin, so does its mirror image, with every row reversed.
 - If several near misses fit, the fewest rows win, then "lower", then the taller piece, then the earlier on the strand. A pin and "You've already pinned" come before them all.
 - After a pin, the start moves to the end of that piece, and the ribbing and taper are cleared.
+- u brings back only the setting and the way the folding faces. The sweater keeps the same side up, whether Space or a pin turned it over.
+- Enter on the sweater that I'm playing forgets my steps, as resuming any other does. I keep them if I unravel another sweater, answer no to a question, or this one can't be unraveled.
 - The front yoke is always first on the strand. The other pieces are shuffled, with scrap yarn between them.
 - The width runs from 4 to 36, and the ribbing and the taper up to 8. A row that tapers out past 36 stitches is cropped on the screen, and no piece is that wide.
 - Scrolling keeps the picture facing the same way, so a piece may be seen, and pinned, from its wrong side, as its mirror image. Ribbed rows are the exception: they take twice the yarn, so they flip with each row scrolled while the plain rows above them move by two and keep facing the same way. A taper is folded afresh from the new first row.
