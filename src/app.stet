@@ -1,7 +1,7 @@
 // The state of the interface around a game.
 import colors { ColorSupport }
 import ./basket
-import ./game { Game, Progress }
+import ./game { Folding, Game, Progress }
 import ./knitting { shows }
 import ./near_miss { NearMiss, cuts_off_ribbing, fits, fits_best }
 import ./pattern { Part, Side }
@@ -25,10 +25,15 @@ fn Listing.load(selected: Size) -> Listing {
   Listing { selected: min(selected, max(saves.size - 1, 0)), saves: Frozen.of(saves) }
 }
 
+// A key press that changed the setting. Steps form a frozen chain, and not a list, so that copying
+// the app and adding a step cost the same however many there are.
+pub data Step { before: Folding, previous: Frozen<Step>? }
+
 pub data App {
   seed: u32,
   game: Game,
   saved: Progress,  // the game as this window opened it, or last saved it
+  last_step: Frozen<Step>? = none,
   has_save_failed: Bool = false,
   palette: ColorSupport = :ansi256,
   screen: Screen = :strand,
@@ -150,7 +155,26 @@ fn App.take_up(edit self, take other: App) {
 
 pub fn App.apply(edit self, move: game.Move) {
   @notice.clear()
+  before = @game.folding()
   @game.apply(move)
+  @record_step(before)
+}
+
+// A key that left the setting alone isn't a step.
+fn App.record_step(edit self, before: Folding) {
+  if @game.setting == before.setting { return }
+  @last_step = Frozen.of(Step { before, previous: @last_step })
+}
+
+pub fn App.take_back(edit self) {
+  step = @last_step else {
+    @notice = "Nothing to take back."
+    return
+  }
+
+  @notice.clear()
+  @game.refold(step.before)
+  @last_step = step.previous
 }
 
 pub fn App.go_to(edit self, screen: Screen) {

@@ -140,6 +140,19 @@ test "resuming the open sweater keeps the pin and the folding that couldn't be s
   expect press(edit app, "q").text().contains("Your pins won't be kept.")
 }
 
+test "resuming the open sweater forgets its steps, whether or not they led to a save" {
+  keep(1, [])
+  Fs.free_bytes = each(0, 1_000_000)
+  screen = frame_after("+b\ru").text()
+  expect screen.contains("25 stitches") and screen.contains("Nothing to take back.")
+}
+
+test "steps outlast a question, where u does nothing, and another sweater's unraveling" {
+  keep(2, [])
+  in_basket = each("xun", "{down}xuy")
+  expect frame_after("+rb{in_basket}bu").runs() == frame_after("+").runs()
+}
+
 test "a save that's damaged while it's listed begins afresh" {
   keep(2, [:collar])
   var app = App.new(1)

@@ -44,6 +44,18 @@ pub fn Game.restore(edit self, progress: Progress) {
   @is_turned = progress.is_turned
 }
 
+// How the strand is folded, and which way that faces.
+pub data Folding { setting: Setting, is_turned: Bool }
+
+pub fn Game.folding(self) -> Folding { Folding { setting: @setting, is_turned: @is_turned } }
+
+pub fn Game.refold(edit self, folding: Folding) {
+  require folding.setting.start <= @length()
+
+  @setting = folding.setting
+  @is_turned = folding.is_turned
+}
+
 pub type Move =
   | slide(units: i8)
   | scroll(rows: i8)

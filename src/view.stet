@@ -108,6 +108,7 @@ fn strand_screen(edit app: App) {
     if ui.is_pressed(key) { app.apply(move) }
   }
 
+  if ui.is_pressed(:char('u')) { app.take_back() }
   if ui.is_pressed(:enter, help: "pin") { app.pin() }
   if ui.is_pressed(:tab, help: "see the sweater") { app.go_to(:sweater) }
 }
