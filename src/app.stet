@@ -201,8 +201,10 @@ pub fn App.pin(edit self) {
     explains(@notice, old @game) and @game == old @game
   }
 
+  before = @game.folding()
   match @game.pin() {
     :pinned(index) => {
+      @record_step(before)
       @save_changes()
       @show_off(@part(index))
     }

@@ -172,6 +172,27 @@ test "a piece counts only once" {
   expect screen.contains("already pinned the front yoke") and screen.contains("1 of 7 pinned")
 }
 
+test "u after a pin brings back its folding, and the piece stays pinned and saved" {
+  var app = started()
+  piece = app.game.sweater.puzzle.pieces[each(0..7)]
+  _ = press(edit app, keys_for(piece.knitted_as))
+  sharp = game.Progress { ..app.game.progress(), pins: [piece.part] }
+  expect press(edit app, "\r\tu").contains("1 of 7 pinned") and app.game.progress() == sharp
+  expect App.open(1).game.setting.start == piece.end  // u doesn't save, any more than a move does.
+  expect press(edit app, "\r").contains("You've already pinned")
+  _ = press(edit app, "b")
+  expect App.open(1).game.progress() == sharp
+}
+
+test "a refused pin isn't a step" {
+  before = each("+", keys_to_pin(0) + "\tu")
+  expect screen_after(before + "\ru") == screen_after(before + "u")
+}
+
+test "u leaves the same side of the sweater up" {
+  expect screen_after("+ u\t").contains("The back")
+}
+
 test "a cuff isn't taken for the collar while its sleeve's taper is still to be set" {
   var app = App.new(41)
   sleeve = app.game.sweater.puzzle.pieces.first_where(piece => piece.knitted_as.shape.taper == 4)
@@ -223,6 +244,11 @@ test "declining to quit goes back to the game as it was" {
   Fs.free_bytes = 0
   expect screen_after(keys_to_pin(0) + "q").contains("Your pins won't be kept")
   expect screen_after(keys_to_pin(0) + "q" + each("n", "\x1b")) == screen_after(keys_to_pin(0))
+}
+
+test "u does nothing at q's question, which keeps the steps" {
+  Fs.free_bytes = 0
+  expect screen_after(keys_to_pin(0) + "\t+qunu") == screen_after(keys_to_pin(0) + "\t")
 }
 
 fn keys_to_finish() -> Text { List.filled_by(7, piece => keys_to_pin(piece)).join("\t") }
