@@ -39,6 +39,7 @@ const help = """
   t T             set how often a sleeve widens above its cuff
   Enter           pin it, with its bottom edge on the first row
   0  Home  End    clear ribbing and taper, or jump to an end
+  u               take back your last step, but leave your pins in
   b               open the basket, where your sweaters are saved:
                   Enter resumes one, and x unravels it again
 
@@ -142,7 +143,7 @@ fn ask_to_quit(edit app: App) {
 }
 
 fn help_dialog(edit app: App) {
-  ui.dialog("help", "How to play", width: :fixed(74), gap: 1, () => {
+  ui.dialog("help", "How to play", width: :fixed(74), () => {
     ui.text(help)
     if ui.is_pressed(:enter, help: "play") or ui.is_pressed(:escape) or ui.is_pressed(:char('?')) {
       app.dialog = none

@@ -227,6 +227,12 @@ test "the help fits the screen, and the Enter that closes it pins nothing" {
   expect screen_after("?" + each("\r", "?", "\x1b")) == screen_after("")
 }
 
+test "the help lists u, and leaves the title line in view" {
+  screen = screen_after("?")
+  expect screen.contains("u               take back your last step")
+  expect screen.lines()[0] == screen_after("").lines()[0] and screen.contains("enter play")
+}
+
 fn quits_after(keys: Str) -> Bool {
   var app = started(), session = ui.Session.new((80, 24))
   session.send_keys(keys)
