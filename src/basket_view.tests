@@ -180,6 +180,13 @@ test "unraveling the last sweater empties the basket, until another window saves
   expect listed(press(edit other, "\t+b")) == ["seed 1 1 of 7 pinned"]
 }
 
+test "a sweater whose save can't be removed keeps its steps" {
+  var app = App.new(1)
+  _ = press(edit app, "+b")
+  _lock = io.lock("state/unraveled-sweater/")
+  expect press(edit app, "xybu").runs() == frame_after("").runs()
+}
+
 test "a sweater whose save can't be removed keeps its pins" {
   var app = App.new(1)
   _ = press(edit app, "{pin_front_yoke()}b")

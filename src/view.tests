@@ -193,6 +193,51 @@ test "u leaves the same side of the sweater up" {
   expect screen_after("+ u\t").contains("The back")
 }
 
+type Action = move(u8) | take_back | other(u8)
+
+const move_keys: List<Text> = [
+  left,
+  right,
+  up,
+  down,
+  page_up,
+  page_down,
+  home,
+  end,
+  "+",
+  "=",
+  "-",
+  "r",
+  "R",
+  "t",
+  "T",
+  "0",
+]
+
+const other_keys: List<Text> = ["\r", " ", "U", "\tu\t", "bub", "?u?"]
+
+test "u agrees with a plain list of foldings" (actions: List<Action>) {
+  var app = started(), earlier = List<(Setting, Bool)>()
+  winning.turn_dials(edit app.game, app.game.sweater.puzzle.pieces[0].knitted_as)
+  for action in actions + List.filled(actions.size, Action.take_back) {
+    before = app.game.progress()
+    _ = press(edit app, match action {
+      :move(index) => move_keys[index % move_keys.size]
+      :take_back => "u"
+      :other(index) => other_keys[index % other_keys.size]
+    })
+
+    if app.screen is :sweater { _ = press(edit app, "\t") }
+    if action is :take_back {
+      expect app.notice == if earlier.is_empty() { "Nothing to take back." } else { "" }
+      (setting, is_turned) = earlier.pop() else (before.setting, before.is_turned)
+      expect app.game.progress() == game.Progress { pins: before.pins, setting, is_turned }
+    } else if app.game.setting != before.setting {
+      earlier.push((before.setting, before.is_turned))
+    }
+  }
+}
+
 test "a cuff isn't taken for the collar while its sleeve's taper is still to be set" {
   var app = App.new(41)
   sleeve = app.game.sweater.puzzle.pieces.first_where(piece => piece.knitted_as.shape.taper == 4)
