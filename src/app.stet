@@ -125,6 +125,7 @@ pub fn App.ask_to_resume(edit self, seed: u32) {
 
 pub fn App.resume(edit self, seed: u32) {
   claim if seed == old @seed { carries_on(old self, self) }
+  claim @last_step is none
 
   if seed == @seed { @reopen() } else { @take_up(App.open(seed)) }
 }
@@ -138,6 +139,12 @@ fn App.reopen(edit self) {
 }
 
 pub fn App.unravel(edit self, seed: u32) {
+  claim if seed == old @seed and basket.remove returned _ {
+    @last_step is none
+  } else {
+    @last_step == old @last_step
+  }
+
   selected = @listing?.selected else return
   basket.remove(seed) catch _ {
     @listing = Listing { ..Listing.load(selected), notice: "Seed {seed} couldn't be unraveled." }
@@ -154,19 +161,41 @@ fn App.take_up(edit self, take other: App) {
 }
 
 pub fn App.apply(edit self, move: game.Move) {
+  claim is_recorded(old self, self)
+
   @notice.clear()
   before = @game.folding()
   @game.apply(move)
   @record_step(before)
 }
 
-// A key that left the setting alone isn't a step.
+// A key that changed the setting is one more step. Any other keeps the steps and the facing.
+spec fn is_recorded(before: App, after: App) -> Bool {
+  if after.game.setting == before.game.setting {
+    return after.last_step == before.last_step and after.game.is_turned == before.game.is_turned
+  }
+
+  after.last_step is some(step)
+    and step.before == before.game.folding()
+    and step.previous == before.last_step
+}
+
 fn App.record_step(edit self, before: Folding) {
   if @game.setting == before.setting { return }
   @last_step = Frozen.of(Step { before, previous: @last_step })
 }
 
 pub fn App.take_back(edit self) {
+  claim if old @last_step is some(latest) {
+    @game.folding() == latest.before
+      and self == App { ..old self, game: @game, last_step: latest.previous, notice: "" }
+  } else {
+    self == App { ..old self, notice: "Nothing to take back." }
+  }
+
+  // It never costs a pin, even if the step made one.
+  claim @game.sweater == old @game.sweater
+
   step = @last_step else {
     @notice = "Nothing to take back."
     return
@@ -187,6 +216,8 @@ pub fn App.turn_over(edit self) {
 }
 
 pub fn App.pin(edit self) {
+  claim is_recorded(old self, self)
+
   // Unless it pins a piece, it costs the player nothing, not even their place.
   claim if @game.sweater == old @game.sweater { @game == old @game }
 
