@@ -20,6 +20,7 @@ Rows go from the bottom up, as on a knitting chart. Bring a piece into focus wit
 | r R | Rib more rows or fewer. Ribbing is red, and takes twice the yarn |
 | t T | Set the taper: how many rows pass before each edge gains a stitch |
 | 0 | Clear the ribbing and the taper |
+| u | Take back your last step |
 | Enter | Pin |
 | Tab, Space | See the sweater, and turn it over |
 | b | Open the basket |
@@ -36,6 +37,8 @@ If a piece that you haven't pinned is sharp, but begins one to four rows from th
 | Nearly! It begins 2 rows higher. | The whole piece sits on other yarn | ↑, and then R if that row was ribbed |
 
 A sleeve widens above its cuff, so it may need a narrower width as you go down.
+
+A step is any key press that changed the start, the width, the ribbing or the taper. On the strand, u takes them back one at a time, all the way to when you opened the sweater, and there's no redo. A pin is a step too, since it moves the start: u brings back the folding that you pinned, and the piece stays pinned. Steps aren't saved, and are forgotten when you quit, resume any sweater from the basket or unravel this one.
 
 ## The basket
 Your pins, your setting and the way the folding faces are saved for each seed. That happens when you pin, when you open the basket, and on q, Ctrl-C, SIGTERM or a closed terminal. A sweater that you've only looked at isn't saved. If two windows have the same seed, the pins of both are kept, with the folding that was saved later.
@@ -61,6 +64,7 @@ These hold for every call that returns. No move can panic. Elsewhere, indexes an
 - A pin succeeds exactly when the folding gives the picture of a piece that isn't pinned yet, whatever the setting, and whichever side the screen shows it from. It pins that piece and no other, or the taller if there are two.
 - When the folding shows no piece to pin, Enter tells of a near miss exactly when it shows an unpinned piece, or its mirror image, one to four rows off as above. Its direction, count and ribbing are right. If several fit, it takes the fewest rows, then "lower", then the taller piece. A pin, or "You've already pinned", comes first. How a near miss is put into words is only tested.
 - A refused pin leaves the game as it was, with "Nearly!" or without. No key, on any screen, changes the strand or unpins a piece, except by resuming another sweater or unraveling this one. A sweater is unraveled only after a yes to the question about its seed, and only that seed's file is removed.
+- A move or a pin is a step just if it changes the setting. After any number of steps in a row, taking back as many gives the setting and the facing that you had, with the earlier steps still there. Taking one back clears the message and changes no pin. With none left, it only says so. Resuming a sweater, or unraveling this one, leaves no steps, and unraveling another keeps them.
 - Before a pin is announced, it has been saved, or the game has been marked "not saved". Asked to save, the game tries just if the sweater has changed, under its own seed, and is marked "not saved" just if that fails. That the title line shows the mark is only tested.
 - A save is written to its own seed's file. It has this window's folding, and exactly the pins that this window has or that were read from the earlier save. Reading that file, and keeping other windows out meanwhile, are only tested.
 - A save's text stands for just what was saved. The sweater that's rebuilt from a save has its pins and no others, its setting and its facing.
@@ -70,6 +74,7 @@ These hold for every call that returns. No move can panic. Elsewhere, indexes an
 
 ## What's only tested
 - What each key does, the dialogs and the messages, and starting and stopping on a terminal.
+- That u works only on the strand, and that visiting the sweater, the basket, the help or a question keeps your steps. That a key doesn't copy the steps, which would slow it down, is tested with a million of them.
 - That the basket and each way of leaving save the sweater, which sweater opens at the start, the basket's order and picture, and what happens to a save that's damaged or can't be read.
 - That a pin outlasts a kill, a power cut or a failing disk, with two windows pinning at once on a simulated machine. Another test compares two windows that pin, save, resume and unravel in any order with a plain model.
 - What's drawn. Tests read the colors back from the screen. They compare the folding, its lamps and the 14-row meter with a separate model that knows only the strand and the setting, at five window sizes. They also check the map, the straight strand, and the sweater from half size to triple size. In 16 colors, they check only that the dyes stay apart, and the lamps of a collar and a cuff.
