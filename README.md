@@ -57,20 +57,40 @@ Saves are kept in `$XDG_STATE_HOME/unraveled-sweater`, or else in `~/.local/stat
 If a save fails, you play on, and the title line says "not saved" until one succeeds. If a pin couldn't be saved, q and resuming another sweater ask first. A damaged save is left out of the basket. Its seed begins afresh, and its contents stay in the folder, as `seed-7.damaged-1`.
 
 ## What's proved
-These hold for every call that returns. No move can panic. Elsewhere, indexes and arithmetic are checked at run time.
+These rules are about what the game does once it's asked to move, pin, save and so on. Which key asks for what, and what's drawn, are only tested. A move is a scroll, a jump to an end, or a change to one of the dials. Working out its new setting can't panic. Elsewhere, as in u and in drawing, indexes and arithmetic are checked at run time, and the rules hold unless such a check fails.
+
+**Folding**
 - The rows that the game gives the screen and the meter are the strand, folded at your setting. Pulled straight, they're exactly the stretch that was folded. The rows under the start are the yarn just before it.
 - Every seed gives all seven pieces, each with the shape and height that its pattern says, and none pinned.
-- Every piece has a setting, within the dials' ranges, that restores it stitch for stitch. From any position, moves and pins can finish the sweater. Which key makes which move is only tested.
+- Every piece has a setting, within the dials' ranges, that restores it stitch for stitch. From any position, moves and pins can finish the sweater.
+- Of the stitches that sit on another, the meter gives the share that match it, rounded down. Which rows it's given is only tested.
+
+**Pinning**
 - A pin succeeds exactly when the folding gives the picture of a piece that isn't pinned yet, whatever the setting, and whichever side the screen shows it from. It pins that piece and no other, or the taller if there are two.
-- When the folding shows no piece to pin, Enter tells of a near miss exactly when it shows an unpinned piece, or its mirror image, one to four rows off as above. Its direction, count and ribbing are right. If several fit, it takes the fewest rows, then "lower", then the taller piece. A pin, or "You've already pinned", comes first. How a near miss is put into words is only tested.
-- A refused pin leaves the game as it was, with "Nearly!" or without. No key, on any screen, changes the strand or unpins a piece, except by resuming another sweater or unraveling this one. A sweater is unraveled only after a yes to the question about its seed, and only that seed's file is removed.
-- A move or a pin is a step just if it changes the setting. After any number of steps in a row, taking back as many gives the setting and the facing that you had, with the earlier steps still there. Taking one back clears the message and changes no pin. With none left, it only says so. Resuming a sweater, or unraveling this one, leaves no steps, and unraveling another keeps them.
-- Before a pin is announced, it has been saved, or the game has been marked "not saved". Asked to save, the game tries just if the sweater has changed, under its own seed, and is marked "not saved" just if that fails. That the title line shows the mark is only tested.
-- A save is written to its own seed's file. It has this window's folding, and exactly the pins that this window has or that were read from the earlier save. Reading that file, and keeping other windows out meanwhile, are only tested.
-- A save's text stands for just what was saved. The sweater that's rebuilt from a save has its pins and no others, its setting and its facing.
-- The meter's counts are exactly the stitches that sit on another in the row below, and those that match it. Its percentage is the share that match, rounded down. Which rows it's given is only tested.
-- When the sweater is laid out, each stitch is a pinned piece's, in the place that the pattern gives it. Only an unpinned piece is marked as missing, and no stitch's place on the table is left bare. That those places are on the table is checked on every call, and that they fit together is only tested.
-- In 256 colors and in 16, no dye has the color of another, of the table or of a missing piece. That the right set reaches the terminal is only tested, and how the 16 look is up to its theme.
+- When the folding shows no piece, pinned or not, you get "Nearly!" exactly when an unpinned piece, or its mirror image, is one to four rows off as above. Its direction, count and ribbing are right. If several fit, it takes the fewest rows, then "lower", then the taller piece. Putting that into words is only tested.
+- A refused pin leaves your folding and your pins as they were, with "Nearly!" or without.
+- No key, on any screen, changes the strand or unpins a piece in your window, except by resuming another sweater or unraveling this one.
+
+**Taking back**
+- A move or a pin is a step exactly when it changes the setting.
+- After any number of steps in a row, taking back as many gives the setting and the facing that you had, with the earlier steps still there.
+- Taking one back clears the message and changes no pin. With none left, it only says so.
+- Resuming a sweater from the basket, or unraveling this one, leaves no steps. Unraveling another keeps them.
+
+**Saving**
+
+That a sweater comes back as you left it is only partly proved. Reading a save, telling a good one from a damaged one, giving each seed a file name of its own, and keeping other windows out during a save are only tested. These parts are proved:
+- Before a pin is announced, it has been saved, or the game has been marked "not saved".
+- Asked to save, the game tries exactly when the sweater has changed. It's marked "not saved" if that fails, and the mark is cleared if it succeeds.
+- A save is written to its seed's file. Its text holds this window's folding, and exactly the pins that this window has or that were read from the earlier save.
+- Once a save has been read, the sweater that's rebuilt from it has its pins and no others, its setting and its facing.
+- A sweater is unraveled only after the question about its seed reports a yes, and only that seed's file is removed. Which key means yes is only tested.
+
+In the first two, "saved" and "changed" go by the window's own record of what it last opened or saved, and not by what's in the file now. That the record is right when a sweater is opened is only tested.
+
+**The picture**
+- When the sweater is laid out, every stitch on it comes from a pinned piece, and lies where the pattern says. Only unpinned pieces are marked as missing, and no piece has a hole. That the pieces stay inside the picture is checked on every call, and that they fit together is only tested.
+- In 256 colors and in 16, no dye has the color of another, of the background or of a missing piece. That the right set reaches the terminal is only tested, and how the 16 look is up to its theme.
 
 ## What's only tested
 - What each key does, the dialogs and the messages, and starting and stopping on a terminal.
