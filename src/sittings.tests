@@ -3,7 +3,7 @@ import random
 import server/scenarios { becomes_true, read_file_bytes, remove_file, write_file }
 import ./machine { save_path }
 import ./player { down, escape, right, up }
-import ./windows { begin, go_to, on_a_machine, open }
+import ./windows { Exit, begin, go_to, on_a_machine, open }
 
 with scenarios
 
@@ -45,32 +45,13 @@ test "a pin outlasts a kill or a power cut as soon as it's announced, on a slow 
   })
 }
 
-type Interruption = ctrl_c | sigterm | hangup | closed_input
-
 test "the folding is saved however the game is interrupted" {
   on_a_machine(() => {
     first = begin(2)
     first.press(go_to(500, 20, 3, 2))
-    exit_code = match each(Interruption.all) {
-      :ctrl_c => {
-        first.press("\x03")
-        130
-      }
-      :sigterm => {
-        first.process.signal(:term)
-        143
-      }
-      :hangup => {
-        first.process.signal(:hup)
-        129
-      }
-      :closed_input => {
-        first.process.close_input()
-        130
-      }
-    }
-
-    expect first.process.wait_for_exit(1s) == exit_code
+    exit: Exit = each(:ctrl_c, :sigterm, :hangup, :closed_input)
+    first.leave_by(exit)
+    expect first.process.wait_for_exit(1s) == exit.code
     begin(7).quit()
     again = open("")
     again.check_shows(["seed 2 "])

@@ -1,6 +1,7 @@
 // Runs the real main in windows that share a simulated machine, and reads their screens.
+import io
 import extra/tui { Frame }
-import server/scenarios { HostProcess, start_command, wait }
+import server/scenarios { HostProcess, main_host, start_command, wait }
 import ./fold { Setting, Shape }
 import ./main
 import ./player { keys_for }
@@ -8,6 +9,15 @@ import ./screens
 
 pub fn on_a_machine(scene: fn()) {
   scenarios.run(main.main, autostart: false, settings: ["XDG_STATE_HOME=state"], scene)
+}
+
+// Keeps the save folder locked, as another window does while it saves.
+pub fn while_busy(scene: fn()) {
+  main_host().run_function(() => {
+    io.make_folders("state/unraveled-sweater") catch e { panic("{e}") }
+    _lock = io.lock("state/unraveled-sweater/") catch e { panic("{e}") }
+    scene()
+  })
 }
 
 // The keys that lead to this setting.
@@ -40,6 +50,35 @@ pub fn Window.press(self, keys: Str) {
 pub fn Window.quit(self) {
   @press("q")
   expect @process.exit_code() == 0
+}
+
+// A closed terminal shows as a hangup or as the end of the input, whichever is noticed first.
+pub table Exit | code: Int {
+  q            | 0
+  ctrl_c       | 130
+  sigterm      | 143
+  hangup       | 129
+  closed_input | 130
+}
+
+pub fn Window.leave_by(self, exit: Exit) {
+  match exit {
+    :q => @process.type_text("q")
+    :ctrl_c => @process.type_text("\x03")
+    :sigterm => @process.signal(:term)
+    :hangup => @process.signal(:hup)
+    :closed_input => @process.close_input()
+  }
+}
+
+// Waits for it to exit, and returns the lines that it printed once it had put the terminal back.
+pub fn Window.last_words(self, exit_code: Int) -> List<Text> {
+  expect @process.wait_for_exit(3s) == exit_code
+  (_, some(rest)) = @process.terminal_output().cut_text("\x1b[?1049l")
+    else panic("the terminal wasn't put back")
+  var pane = tui.Pane.new(80, 24, 0)
+  _ = pane.push(rest.bytes)
+  pane.frame(0).text().lines().filter(line => not line.is_blank()).map(line => "{line.trim_end()}")
 }
 
 pub fn Window.frame(self) -> Frame {

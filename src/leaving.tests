@@ -1,0 +1,105 @@
+// What's kept, and what the player is told, when something goes wrong as they leave.
+import server/scenarios { read_file_bytes, write_file }
+import ./machine { save_path }
+import ./windows { Exit, Window, begin, go_to, on_a_machine, open, while_busy }
+
+with scenarios
+
+fn with_a_pin() -> Window {
+  window = begin(1)
+  window.press(go_to(164, 31, 0, 0) + "\r")
+  window
+}
+
+fn check_pin_comes_back() {
+  again = open("")
+  again.check_shows(["Welcome back.", "seed 1 ", "1 of 7 pinned"])
+  again.check_setting(691, 31, 0, 0)
+}
+
+// Returns what's left of it.
+fn cut_save_short() -> List<u8> {
+  whole = read_file_bytes(save_path(1)) else panic("it wasn't saved")
+  write_file(save_path(1), whole[..20])
+  copy whole[..20]
+}
+
+test "a save that's damaged during play is written again on leaving" {
+  on_a_machine(() => {
+    window = with_a_pin()
+    damaged = cut_save_short()
+    exit = each(Exit.all)
+    window.leave_by(exit)
+    expect window.last_words(exit.code) == []
+    check_pin_comes_back()
+    expect read_file_bytes("{machine.folder}/seed-1.damaged-1") == damaged
+  })
+}
+
+test "the basket writes it again too, whether this window saved it or resumed it" {
+  on_a_machine(() => {
+    first = with_a_pin()
+    window = if each(true, false) { first } else { open("") }
+    _ = cut_save_short()
+    window.press("b")
+    expect window.listed() == ["seed 1 1 of 7 pinned"]
+  })
+}
+
+fn decline_to_quit(window: Window) {
+  window.press("q")
+  scenarios.wait(2s)
+  window.check_shows(["not saved", "Leave the sweater unfinished?"])
+  window.press("n")
+}
+
+test "q asks first if a damaged save can't be written again, and the next q makes up for it" {
+  on_a_machine(() => {
+    window = with_a_pin()
+    _ = cut_save_short()
+    if each(true, false) {
+      while_busy(() => decline_to_quit(window))
+    } else {
+      // The damaged save can be set aside, so the next q finds none.
+      scenarios.set_disk_fault(:full)
+      decline_to_quit(window)
+      scenarios.set_disk_fault(:ok)
+    }
+
+    window.leave_by(:q)
+    expect window.last_words(0) == []
+    check_pin_comes_back()
+  })
+}
+
+test "a sweater that's only looked at doesn't replace another window's damaged save" {
+  on_a_machine(() => {
+    onlooker = begin(1)
+    with_a_pin().quit()
+    damaged = cut_save_short()
+    onlooker.quit()
+    expect read_file_bytes(save_path(1)) == damaged
+  })
+}
+
+test "an unchanged sweater isn't written once another window has unraveled it" {
+  on_a_machine(() => {
+    window = with_a_pin()
+    other = open("")
+    other.press("bxy")
+    other.quit()
+    window.leave_by(:q)
+    expect window.last_words(0) == [] and read_file_bytes(save_path(1)) is none
+  })
+}
+
+test "an unchanged sweater whose save is whole keeps its place in the basket" {
+  on_a_machine(() => {
+    with_a_pin().quit()
+    begin(2).press("+q")
+    open("--seed 1").quit()
+    window = open("")
+    window.press("b")
+    expect window.listed() == ["seed 2 0 of 7 pinned", "seed 1 1 of 7 pinned"]
+  })
+}
