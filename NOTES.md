@@ -1,7 +1,7 @@
 # Notes
 
 ## Open questions
-- Should u after a pin take the pin out? A pin moves the setting, so it's a step, and u is to put things back "just as they were". But rule 5 says that a piece stays pinned. For now the rule wins: u brings back the folding from before the pin, and the piece stays pinned.
+- If my save is damaged, and another window sets it aside by opening that seed, should my window write it again? To my window the save has been removed, just as by an unraveling, so for now it's written only if I've changed something.
 
 ## Rules that must always hold
 1. However I fold the strand, its units stay in order, and none is lost or repeated.
@@ -26,7 +26,7 @@
 - For "Nearly!", as for a pin, only the picture counts. Unlike for a pin, so does its mirror image, with every row reversed.
 - If several near misses fit, the fewest rows win, then "lower", then the taller piece, then the earlier on the strand. A pin and "You've already pinned" come before them all.
 - After a pin, the start moves to the end of that piece, and the ribbing and taper are cleared.
-- u brings back only the setting and the way the folding faces. The sweater keeps the same side up, whether Space or a pin turned it over.
+- u brings back only the setting and the way the folding faces, so a piece stays pinned. The sweater keeps the same side up, whether Space or a pin turned it over.
 - Enter on the sweater that I'm playing forgets my steps, as resuming any other does. I keep them if I unravel another sweater, answer no to a question, or this one can't be unraveled.
 - The front yoke is always first on the strand. The other pieces are shuffled, with scrap yarn between them.
 - The width runs from 4 to 36, and the ribbing and the taper up to 8. A row that tapers out past 36 stitches is cropped on the screen, and no piece is that wide.
@@ -35,6 +35,7 @@
 - A sleeve or the collar is a tube, so its one stretch of yarn fills in both sides of the sweater.
 - Leaving a sweater, by q or by resuming another, tries to save it, and asks first just if it has a pin that couldn't be saved. Ctrl-C saves and quits without asking, with 130.
 - A sweater counts as changed if its pins, setting or facing differ from when this window opened it or last saved it. So a move that I take back leaves no trace.
+- Once a window has found its save damaged, the sweater needs saving until a save succeeds, whatever happens to that file meanwhile.
 - "Latest" goes by the order of the saves, whatever the clock said.
 - A save fails if another window keeps the folder busy for 2 seconds.
 - "not saved" stays until a save succeeds, even if I resume another sweater meanwhile.

@@ -29,10 +29,15 @@ fn Listing.load(selected: Size) -> Listing {
 // the app and adding a step cost the same however many there are.
 pub data Step { before: Folding, previous: Frozen<Step>? }
 
+// What a window knows of its sweater's save. Once it's found damaged, it stays so until a save
+// succeeds, since a save that fails may already have set it aside.
+pub type SaveFile = never_had | whole | damaged
+
 pub data App {
   seed: u32,
   game: Game,
   saved: Progress,  // the game as this window opened it, or last saved it
+  save_file: SaveFile = :never_had,
   last_step: Frozen<Step>? = none,
   has_save_failed: Bool = false,
   palette: ColorSupport = :ansi256,
@@ -71,6 +76,7 @@ fn App.resumed(kept: Save) -> App {
   App {
     seed: kept.seed,
     saved: restored.progress(),
+    save_file: :whole,
     screen: first_screen(restored),
     game: restored,
     notice: "Welcome back.",
@@ -85,32 +91,46 @@ pub fn App.save_changes(edit self) {
   spec current = (old @game).progress()
   claim before basket.keep(seed, kept) { seed == old @seed and kept == current }
 
-  // A change is saved, or else the player is told that it wasn't.
-  claim if current == old @saved {
-    basket.keep never called and self == old self
-  } else if basket.keep returned _ {
-    self == App { ..old self, saved: current, has_save_failed: false }
+  // A save that this window resumed or wrote is never just assumed to be whole.
+  claim if old @save_file is :whole { basket.is_damaged(old @seed) called }
+
+  // A change or a damaged save is written, or else the player is told that it wasn't.
+  claim (basket.keep called) == (current != old @saved or knows_of_damage(old self))
+  claim if basket.keep returned _ {
+    self == App { ..old self, saved: current, save_file: :whole, has_save_failed: false }
+  } else if basket.keep never called {
+    self == old self
   } else {
-    basket.keep called and self == App { ..old self, has_save_failed: true }
+    save_file = if knows_of_damage(old self) { SaveFile.damaged } else { old @save_file }
+    self == App { ..old self, save_file, has_save_failed: true }
   }
 
+  if @save_file is :whole and basket.is_damaged(@seed) { @save_file = :damaged }
+  if not @needs_saving() { return }
   progress = @game.progress()
-  if progress == @saved { return }
   basket.keep(@seed, progress) catch _ {
     @has_save_failed = true
     return
   }
 
   @saved = progress
+  @save_file = :whole
   @has_save_failed = false
 }
 
+spec fn knows_of_damage(before: App) -> Bool {
+  before.save_file is :damaged
+    or (before.save_file is :whole and basket.is_damaged(before.seed) returned true)
+}
+
+fn App.needs_saving(self) -> Bool { @save_file is :damaged or @game.progress() != @saved }
+
 pub fn App.has_unsaved_pin(self) -> Bool {
   claim result == any piece in @game.sweater.puzzle.pieces {
-    piece.is_pinned and not @saved.pins.has(piece.part)
+    piece.is_pinned and (@save_file is :damaged or not @saved.pins.has(piece.part))
   }
 
-  @game.progress().pins.any(part => not @saved.pins.has(part))
+  @game.progress().pins.any(part => @save_file is :damaged or not @saved.pins.has(part))
 }
 
 pub fn App.open_basket(edit self) {
@@ -133,7 +153,7 @@ pub fn App.resume(edit self, seed: u32) {
 // Brings in what another window has saved, and loses nothing that this one couldn't save.
 fn App.reopen(edit self) {
   opened = App.open(@seed)
-  folding = if @game.progress() == @saved { opened.saved } else { @game.progress() }
+  folding = if @needs_saving() { @game.progress() } else { opened.saved }
   @game.restore(Progress { ..folding, pins: opened.saved.pins })
   @take_up(App { ..opened, game: @game, screen: first_screen(@game) })
 }

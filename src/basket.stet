@@ -87,6 +87,12 @@ pub fn unused_seed(from: u32) -> u32 {
   seed
 }
 
+// A save that can't be read isn't known to be damaged.
+pub fn is_damaged(seed: u32) -> Bool {
+  found = look_up(existing_folder() else return false, seed) catch _ { return false }
+  found is :damaged
+}
+
 // Reads a sweater's save, and sets it aside if it's damaged.
 pub fn open(seed: u32) -> Found {
   found = look_up(existing_folder() else return :nothing, seed)

@@ -73,6 +73,7 @@ test "a save that can't be read isn't written over, and doesn't stop the others"
   keep(1, with_pins([:collar]))
   Fs.denied = [save_path(1)]
   expect open(1) fails io.Error { reason: :denied, .. }
+  expect not is_damaged(1)
   expect keep(1, with_pins([])) fails io.Error { reason: :denied, .. }
   keep(2, with_pins([]))
   expect listed() == [(2, [])]

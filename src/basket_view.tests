@@ -140,6 +140,16 @@ test "resuming the open sweater keeps the pin and the folding that couldn't be s
   expect press(edit app, "q").text().contains("Your pins won't be kept.")
 }
 
+test "resuming the open sweater keeps its pin and folding if its damaged save can't be replaced" {
+  var app = App.new(1)
+  _ = press(edit app, "{pin_front_yoke()}b")
+  Fs.write_file(machine.save_path(1), "moths")
+  Fs.free_bytes = 0
+  screen = press(edit app, "\r\r").text()
+  expect screen.contains("not saved  1 of 7 pinned") and screen.contains("Start    691 of")
+  expect press(edit app, "q").text().contains("Your pins won't be kept.")
+}
+
 test "resuming the open sweater forgets its steps, whether or not they led to a save" {
   keep(1, [])
   Fs.free_bytes = each(0, 1_000_000)

@@ -74,8 +74,8 @@ pub fn Window.leave_by(self, exit: Exit) {
 // Waits for it to exit, and returns the lines that it printed once it had put the terminal back.
 pub fn Window.last_words(self, exit_code: Int) -> List<Text> {
   expect @process.wait_for_exit(3s) == exit_code
-  (_, some(rest)) = @process.terminal_output().cut_text("\x1b[?1049l")
-    else panic("the terminal wasn't put back")
+  (_, some(rest)) =
+    @process.terminal_output().cut_text("\x1b[?1049l") else panic("the terminal wasn't put back")
   var pane = tui.Pane.new(80, 24, 0)
   _ = pane.push(rest.bytes)
   pane.frame(0).text().lines().filter(line => not line.is_blank()).map(line => "{line.trim_end()}")
