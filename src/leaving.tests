@@ -1,5 +1,5 @@
 // What's kept, and what the player is told, when something goes wrong as they leave.
-import server/scenarios { read_file_bytes, write_file }
+import server/scenarios { read_file_bytes, wait, write_file }
 import ./machine { save_path }
 import ./windows { Exit, Window, begin, go_to, on_a_machine, open, while_busy }
 
@@ -48,7 +48,7 @@ test "the basket writes it again too, whether this window saved it or resumed it
 
 fn decline_to_quit(window: Window) {
   window.press("q")
-  scenarios.wait(2s)
+  wait(2s)
   window.check_shows(["not saved", "Leave the sweater unfinished?"])
   window.press("n")
 }
@@ -101,5 +101,27 @@ test "an unchanged sweater whose save is whole keeps its place in the basket" {
     window = open("")
     window.press("b")
     expect window.listed() == ["seed 2 0 of 7 pinned", "seed 1 1 of 7 pinned"]
+  })
+}
+
+fn widened() -> Window {
+  window = begin(1)
+  window.press("++")
+  window
+}
+
+test "the folding is saved if the terminal closes, or SIGTERM comes, while q waits to save" {
+  on_a_machine(() => {
+    window = widened()
+    exit: Exit = each(:hangup, :sigterm)
+    while_busy(() => {
+      window.leave_by(:q)
+      wait(500ms)
+      window.leave_by(exit)
+      wait(500ms)
+    })
+
+    expect window.last_words(exit.code) == []
+    open("--seed 1").check_setting(0, 26, 0, 0)
   })
 }
