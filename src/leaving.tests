@@ -1,7 +1,12 @@
 // What's kept, and what the player is told, when something goes wrong as they leave.
 import server/scenarios { read_file_bytes, wait, write_file }
+import ./fold { Setting, Shape }
 import ./machine { save_path }
-import ./windows { Exit, Window, begin, go_to, on_a_machine, open, while_busy }
+import ./player { down }
+import ./windows {
+  Exit, Window, begin, go_to, on_a_machine, open, resumed_at, saved_progress, while_busy,
+  write_save,
+}
 
 with scenarios
 
@@ -123,5 +128,49 @@ test "the folding is saved if the terminal closes, or SIGTERM comes, while q wai
 
     expect window.last_words(exit.code) == []
     open("--seed 1").check_setting(0, 26, 0, 0)
+  })
+}
+
+// Each of these saves the sweater.
+table Saving   | keys: Str {
+  quit         | "q"
+  from_help    | "?q"
+  ctrl_c       | "\x03"
+  basket       | "b"
+  resume_same  | "b\r"
+  resume_other | "b{down}\r"
+}
+
+// Two of these are less than the 2 seconds that a save waits for the folder.
+type Millis = Int where 0 <= it <= 900
+
+data Interruption { exit: Exit, after: Millis }
+
+test "no mix of ways to leave, at any moment, loses a pin or the folding" (
+  saving: Saving,
+  first: Interruption,
+  second: Interruption,
+  is_disk_slow: Bool,
+  is_damaged: Bool,
+) {
+  set_time_limit(120s)
+  on_a_machine(() => {
+    write_save(2, [], Setting { start: 0, shape: Shape { width: 20 } })
+    window = resumed_at(Setting { start: 691, shape: Shape { width: 31 } })
+    window.press(if is_damaged { "+bb" } else { "+" })
+    if is_damaged { _ = cut_save_short() }
+    if is_disk_slow { scenarios.set_disk_fault(:slow(400ms), optional: true) }
+    while_busy(() => {
+      window.process.type_text(saving.keys)
+      for interruption in [first, second] {
+        wait(Duration.from_ms(interruption.after))
+        window.leave_by(interruption.exit)
+      }
+    })
+
+    expect window.process.wait_for_exit(5s) is not none
+    progress = saved_progress(1)
+    expect progress.pins == [:front_yoke]
+    expect progress.setting == Setting { start: 691, shape: Shape { width: 32 } }
   })
 }

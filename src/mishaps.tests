@@ -1,25 +1,10 @@
 // What has to hold of saves whatever fails, and whatever other windows do meanwhile.
-import server/scenarios { power_loss, read_file_bytes, wait, write_file }
+import server/scenarios { power_loss, wait }
 import ./pattern { Part }
-import ./windows { Window, begin, on_a_machine, open }
+import ./windows { Window, begin, on_a_machine, open, resumed_at, saved_progress }
 import ./fold { Setting, Shape }
-import ./game { Progress }
-import ./machine
-import ./save { Save }
 
 with scenarios
-
-fn saved_pins(seed: u32) -> List<Part> {
-  contents = read_file_bytes(machine.save_path(seed)) else panic("the save has gone")
-  (save.decode(seed, contents) else panic("the save is damaged")).progress.pins
-}
-
-// Opens seed 1 with its front yoke pinned. Typing the way there would slow every simulated run.
-fn resumed_at(setting: Setting) -> Window {
-  progress = Progress { pins: [:front_yoke], setting, is_turned: false }
-  write_file(machine.save_path(1), Save { seed: 1, serial: 1, progress }.encode())
-  open("--seed 1")
-}
 
 fn was_seen_saved(window: Window, part: Part) -> Bool {
   screen = window.text()
@@ -38,7 +23,7 @@ test "no pin that was seen is lost, when two windows pin at once and anything fa
     })
 
     power_loss()
-    pins = saved_pins(1)
+    pins = saved_progress(1).pins
     expect pins.has(:front_yoke) and pins.all(part => part is :front_yoke | :collar | :front_body)
     if was_seen_saved(first, :collar) { expect pins.has(:collar) }
     if was_seen_saved(second, :front_body) { expect pins.has(:front_body) }
@@ -65,6 +50,7 @@ test "SIGTERM in the middle of a slow save doesn't lose the pin" {
     window.process.type_text("\r")
     wait(100ms + 200ms * each(0..4))
     window.process.signal(:term)
-    expect window.process.wait_for_exit(10s) == 143 and saved_pins(1) == [:front_yoke, :collar]
+    expect window.process.wait_for_exit(10s) == 143
+      and saved_progress(1).pins == [:front_yoke, :collar]
   })
 }

@@ -1,10 +1,14 @@
 // Runs the real main in windows that share a simulated machine, and reads their screens.
 import io
 import extra/tui { Frame }
-import server/scenarios { HostProcess, main_host, start_command, wait }
+import server/scenarios { HostProcess, main_host, read_file_bytes, start_command, wait, write_file }
 import ./fold { Setting, Shape }
+import ./game { Progress }
+import ./machine
 import ./main
+import ./pattern { Part }
 import ./player { keys_for }
+import ./save { Save }
 import ./screens
 
 pub fn on_a_machine(scene: fn()) {
@@ -18,6 +22,16 @@ pub fn while_busy(scene: fn()) {
     _lock = io.lock("state/unraveled-sweater/") catch e { panic("{e}") }
     scene()
   })
+}
+
+pub fn write_save(seed: u32, pins: [Part], setting: Setting) {
+  progress = Progress { pins, setting, is_turned: false }
+  write_file(machine.save_path(seed), Save { seed, serial: 1, progress }.encode())
+}
+
+pub fn saved_progress(seed: u32) -> Progress {
+  contents = read_file_bytes(machine.save_path(seed)) else panic("the save has gone")
+  (save.decode(seed, contents) else panic("the save is damaged")).progress
 }
 
 // The keys that lead to this setting.
@@ -39,6 +53,12 @@ pub fn begin(seed: u32) -> Window {
   window.check_shows(["How to play", "seed {seed} ", "0 of 7 pinned"])
   window.press("\r")
   window
+}
+
+// Opens seed 1 with its front yoke pinned. Typing the way there would slow every simulated run.
+pub fn resumed_at(setting: Setting) -> Window {
+  write_save(1, [:front_yoke], setting)
+  open("--seed 1")
 }
 
 pub fn Window.press(self, keys: Str) {
