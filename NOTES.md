@@ -17,6 +17,7 @@
 11. Whatever is in the save folder, the game starts, and I can finish my sweater.
 12. After any number of steps, as many presses of u bring back the folding that I had, facing the same way.
 13. The keys feel as quick after thousands of steps as after none.
+14. If the save folder works, leaving by q, Ctrl-C, SIGTERM or a closed terminal keeps my pins and my folding, whenever it happens and in any combination. The only exception is what another window saves or unravels.
 
 ## Other rules
 - A ribbed stitch takes two units, and shows the first.
@@ -38,6 +39,7 @@
 - Once a window has found its save damaged, the sweater needs saving until a save succeeds, whatever happens to that file meanwhile.
 - "Latest" goes by the order of the saves, whatever the clock said.
 - A save fails if another window keeps the folder busy for 2 seconds.
+- A signal leaves the game 5 seconds to finish what it's doing and to save.
 - "not saved" stays until a save succeeds, even if I resume another sweater meanwhile.
 - The basket lists what was saved when I opened it, or last unraveled a sweater. Enter reads the save again, and acts as `--seed` does if it has gone or been damaged since.
 - Enter on the sweater that I'm playing brings in another window's pins, and keeps whatever I couldn't save.

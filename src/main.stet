@@ -42,7 +42,8 @@ fn choose_seed(options: Options) -> u32 {
 fn play(seed: u32, palette: ColorSupport) -> ui.Ending {
   var app = App { ..App.open(seed), palette }
   ending = ui.run(edit app, (edit draft, edit provider) => with ui.View = edit provider {
-    view.show(edit draft)
+    // A key that has been read is carried out in full, even if a signal comes while it saves.
+    as_cleanup(() => view.show(edit draft))
   })
 
   // A signal or a closed terminal has canceled this task, which would stop an ordinary save.
