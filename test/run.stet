@@ -59,12 +59,30 @@ fn widen_and_close_the_terminal() {
   }
 }
 
-fn resume_and_quit() {
+fn widen_and_stop_reading() {
   child = start()
   terminal = Exec.stream(child, :input) else panic("it has no terminal")
   var screen = tui.Pane.new(80, 24, 0)
   wait_for(terminal, edit screen, "Welcome back.")
   wait_for(terminal, edit screen, "25 stitches")
+  terminal.add("+".bytes)
+  wait_for(terminal, edit screen, "26 stitches")
+
+  // Their frames are more than the terminal's buffer holds.
+  for _ in 0..10 {
+    terminal.add("\x1b[C".bytes)
+    _ = tasks.sleep(33ms)
+  }
+
+  if exec.stop(child, :term, 40s) is not :killed(15) { panic("it didn't end by SIGTERM") }
+}
+
+fn resume_and_quit() {
+  child = start()
+  terminal = Exec.stream(child, :input) else panic("it has no terminal")
+  var screen = tui.Pane.new(80, 24, 0)
+  wait_for(terminal, edit screen, "Welcome back.")
+  wait_for(terminal, edit screen, "26 stitches")
   terminal.add("q".bytes)
 
   // Read to the end, since it can't end while the terminal's buffer is full.
@@ -74,5 +92,6 @@ fn resume_and_quit() {
 
 fn main() {
   widen_and_close_the_terminal()
+  widen_and_stop_reading()
   resume_and_quit()
 }
