@@ -39,7 +39,7 @@
 - Once a window has found its save damaged, the sweater needs saving until a save succeeds, whatever happens to that file meanwhile.
 - "Latest" goes by the order of the saves, whatever the clock said.
 - A save fails if another window keeps the folder busy for 2 seconds.
-- A signal leaves the game 5 seconds to finish what it's doing and to save.
+- A signal leaves the game 5 seconds to finish what it's doing and to save. On a hung terminal it saves at once, but may take about 12 seconds to end, and keys that it hadn't read are dropped.
 - "not saved" stays until a save succeeds, even if I resume another sweater meanwhile.
 - The basket lists what was saved when I opened it, or last unraveled a sweater. Enter reads the save again, and acts as `--seed` does if it has gone or been damaged since.
 - Enter on the sweater that I'm playing brings in another window's pins, and keeps whatever I couldn't save.

@@ -41,7 +41,7 @@ A sleeve widens above its cuff, so it may need a narrower width as you go down.
 A step is any key press that changed the start, the width, the ribbing or the taper. On the strand, u takes them back one at a time, all the way to when you opened the sweater, and there's no redo. A pin is a step too, since it moves the start: u brings back the folding that you pinned, and the piece stays pinned. Steps aren't saved, and are forgotten when you quit, resume any sweater from the basket or unravel this one.
 
 ## The basket
-Your pins, your setting and the way the folding faces are saved for each seed. That happens when you pin, when you open the basket, and on q, Ctrl-C, SIGTERM or a closed terminal, even if one comes while another is saving. A sweater that you've only looked at isn't saved. If two windows have the same seed, the pins of both are kept, with the folding that was saved later.
+Your pins, your setting and the way the folding faces are saved for each seed. That happens when you pin, when you open the basket, and on q, Ctrl-C, SIGTERM or a closed terminal, even if one comes while another is saving, or the terminal has hung. A sweater that you've only looked at isn't saved. If two windows have the same seed, the pins of both are kept, with the folding that was saved later.
 
 b lists your sweaters, the latest saved first, with the selected one's front beside them.
 

@@ -9,6 +9,7 @@ import terminal
 import extra/term_ui as ui
 import ./app { App }
 import ./basket
+import ./patient_screen { Backlog, PatientScreen, Unsent }
 import ./view
 
 // Fold a strand of wool back into a painted sweater.
@@ -41,20 +42,25 @@ fn choose_seed(options: Options) -> u32 {
 
 fn play(seed: u32, palette: ColorSupport) -> ui.Ending {
   var app = App { ..App.open(seed), palette }
-  ending = ui.run(edit app, (edit draft, edit provider) => with ui.View = edit provider {
-    // A key that has been read is carried out in full, even if a signal comes while it saves.
-    as_cleanup(() => view.show(edit draft))
-  })
+  ending = with ScreenIo = PatientScreen {} {
+    ui.run(edit app, (edit draft, edit provider) => with ui.View = edit provider {
+      // A key that has been read is carried out in full, even if a signal comes while it saves.
+      as_cleanup(() => view.show(edit draft))
+    })
+  }
 
   // A signal or a closed terminal has canceled this task, which would stop an ordinary save.
   if ending is :interrupted { as_cleanup(() => app.save_changes()) }
+
+  // This blocks if the terminal has hung, so it has to come after the save.
+  ScreenIo.write(Unsent.take_all())
   ending
 }
 
 // Takes over the terminal, plays until the view ends, and then puts the terminal back.
 fn run_on_screen(seed: u32, palette: ColorSupport) -> ui.Ending {
-  (ending, received) = terminal.full_screen(time_to_stop, screen => with ScreenIo = screen.io() {
-    play(seed, palette)
+  (ending, received) = terminal.full_screen(time_to_stop, screen => {
+    with ScreenIo = screen.io(), Unsent = Backlog {} { play(seed, palette) }
   })
 
   // If a signal stopped the program, it exits by that signal once main has returned.
