@@ -174,3 +174,63 @@ test "no mix of ways to leave, at any moment, loses a pin or the folding" (
     expect progress.setting == Setting { start: 691, shape: Shape { width: 32 } }
   })
 }
+
+const not_saved = "sweater: seed 1 couldn't be saved"
+
+fn while_saves_fail(scene: fn()) {
+  if each(true, false) {
+    while_busy(scene)
+  } else {
+    scenarios.set_disk_fault(:full, optional: true)
+    scene()
+  }
+}
+
+test "q and Ctrl-C say so if the folding couldn't be saved" {
+  on_a_machine(() => {
+    window = begin(1)
+    window.press(go_to(2160, 16, 4, 2))
+    exit: Exit = each(:q, :ctrl_c)
+    while_saves_fail(() => {
+      window.leave_by(exit)
+      expect window.last_words(exit.code) == [not_saved]
+    })
+  })
+}
+
+test "they say so even if a signal follows, but a signal alone doesn't" {
+  on_a_machine(() => {
+    window = widened()
+    first: Exit = each(:q, :ctrl_c, :sigterm)
+    while_busy(() => {
+      window.leave_by(first)
+      wait(500ms)
+      window.leave_by(:sigterm)
+      expect window.last_words(143) == if first is :sigterm { [] } else { [not_saved] }
+    })
+  })
+}
+
+test "y at q's question says so too" {
+  on_a_machine(() => while_saves_fail(() => {
+    window = with_a_pin()
+    window.press("q")
+    wait(4s)
+    window.check_shows(["not saved", "Leave the sweater unfinished?"])
+    window.press("y")
+    expect window.last_words(0) == [not_saved]
+  }))
+}
+
+test "q says nothing of a sweater that I've only looked at, even if another couldn't be saved" {
+  on_a_machine(() => {
+    write_save(2, [], Setting { start: 0, shape: Shape { width: 20 } })
+    window = begin(1)
+    while_saves_fail(() => {
+      window.press(each("", "+b\r"))
+      wait(4s)
+      window.leave_by(:q)
+      expect window.last_words(0) == []
+    })
+  })
+}
