@@ -18,6 +18,7 @@
 12. After any number of steps, as many presses of u bring back the folding that I had, facing the same way.
 13. The keys feel as quick after thousands of steps as after none.
 14. If the save folder works, leaving by q, Ctrl-C, SIGTERM or a closed terminal keeps my pins and my folding, whenever it happens and in any combination. The only exception is what another window saves or unravels.
+15. If I quit by a key and the sweater that I'm playing couldn't be saved, I'm told.
 
 ## Other rules
 - A ribbed stitch takes two units, and shows the first.
@@ -34,7 +35,7 @@
 - Scrolling keeps the picture facing the same way, so a piece may be seen, and pinned, from its wrong side, as its mirror image. Ribbed rows are the exception: they take twice the yarn, so they flip with each row scrolled while the plain rows above them move by two and keep facing the same way. A taper is folded afresh from the new first row.
 - Every row on the screen has a lamp, except the first row, the lowest of those under it, and one with no stitch that sits on another. A lamp is bright green just when its row agrees by 100%, in a piece or out of one.
 - A sleeve or the collar is a tube, so its one stretch of yarn fills in both sides of the sweater.
-- Leaving a sweater, by q or by resuming another, tries to save it, and asks first just if it has a pin that couldn't be saved. Ctrl-C saves and quits without asking, with 130.
+- Leaving a sweater, by q or by resuming another, tries to save it, and asks first just if it has a pin that couldn't be saved. y at q's question tries once more. Ctrl-C saves and quits without asking, with 130. A signal alone prints nothing, even if its save fails.
 - A sweater counts as changed if its pins, setting or facing differ from when this window opened it or last saved it. So a move that I take back leaves no trace.
 - Once a window has found its save damaged, the sweater needs saving until a save succeeds, whatever happens to that file meanwhile.
 - "Latest" goes by the order of the saves, whatever the clock said.

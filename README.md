@@ -54,9 +54,9 @@ b lists your sweaters, the latest saved first, with the selected one's front bes
 
 Saves are kept in `$XDG_STATE_HOME/unraveled-sweater`, or else in `~/.local/state/unraveled-sweater`, with names such as `seed-7.json`.
 
-If a save fails, you play on, and the title line says "not saved" until one succeeds. If a pin couldn't be saved, q and resuming another sweater ask first. A damaged save is left out of the basket. Its seed begins afresh, and its contents stay in the folder, as `seed-7.damaged-1`.
+If a save fails, you play on, and the title line says "not saved" until one succeeds. If a pin couldn't be saved, q and resuming another sweater ask first. If you end by q, y or Ctrl-C, and the sweater that you're playing needed saving but couldn't be saved, the game says so on standard error once the terminal is back to normal: `sweater: seed 7 couldn't be saved`. It still exits with 0, or with 130 after Ctrl-C.
 
-If the save of a sweater that you resumed or saved is damaged while you play, it's set aside and written again when you leave or open the basket, even if you've changed nothing. If that fails, none of your pins counts as saved. An unchanged sweater isn't written if its save is whole, or has been removed.
+A damaged save is left out of the basket. Its seed begins afresh, and its contents stay in the folder, as `seed-7.damaged-1`. If the save of a sweater that you resumed or saved is damaged while you play, it's set aside and written again when you leave or open the basket, even if you've changed nothing. If that fails, none of your pins counts as saved. An unchanged sweater isn't written if its save is whole, or has been removed.
 
 ## What's proved
 These rules are about what the game does once it's asked to move, pin, save and so on. Which key asks for what, and what's drawn, are only tested. A move is a scroll, a jump to an end, or a change to one of the dials. Working out its new setting can't panic. Elsewhere, as in u and in drawing, indexes and arithmetic are checked at run time, and the rules hold unless such a check fails.

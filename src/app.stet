@@ -123,7 +123,7 @@ spec fn knows_of_damage(before: App) -> Bool {
     or (before.save_file is :whole and basket.is_damaged(before.seed) returned true)
 }
 
-fn App.needs_saving(self) -> Bool { @save_file is :damaged or @game.progress() != @saved }
+pub fn App.needs_saving(self) -> Bool { @save_file is :damaged or @game.progress() != @saved }
 
 pub fn App.has_unsaved_pin(self) -> Bool {
   claim result == any piece in @game.sweater.puzzle.pieces {

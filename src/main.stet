@@ -5,6 +5,7 @@ import cli
 import colors { ColorSupport }
 import io
 import screen_io { ScreenIo }
+import tasks
 import terminal
 import extra/term_ui as ui
 import ./app { App }
@@ -40,7 +41,12 @@ fn choose_seed(options: Options) -> u32 {
   basket.unused_seed(drawn) catch _ { drawn }
 }
 
-fn play(seed: u32, palette: ColorSupport) -> ui.Ending {
+data Outcome {
+  ending: ui.Ending,
+  unsaved_seed: u32?,  // a sweater that the player left by a key, and that couldn't be saved
+}
+
+fn play(seed: u32, palette: ColorSupport) -> Outcome {
   var app = App { ..App.open(seed), palette }
   ending = with ScreenIo = PatientScreen {} {
     ui.run(edit app, (edit draft, edit provider) => with ui.View = edit provider {
@@ -50,22 +56,23 @@ fn play(seed: u32, palette: ColorSupport) -> ui.Ending {
   }
 
   // A signal or a closed terminal has canceled this task, which would stop an ordinary save.
+  is_by_key = ending is :quit or not tasks.is_canceled()
   if ending is :interrupted { as_cleanup(() => app.save_changes()) }
 
   // This blocks if the terminal has hung, so it has to come after the save.
   ScreenIo.write(Unsent.take_all())
-  ending
+  Outcome { ending, unsaved_seed: if is_by_key and app.needs_saving() { app.seed } else { none } }
 }
 
 // Takes over the terminal, plays until the view ends, and then puts the terminal back.
-fn run_on_screen(seed: u32, palette: ColorSupport) -> ui.Ending {
-  (ending, received) = terminal.full_screen(time_to_stop, screen => {
+fn run_on_screen(seed: u32, palette: ColorSupport) -> Outcome {
+  (outcome, received) = terminal.full_screen(time_to_stop, screen => {
     with ScreenIo = screen.io(), Unsent = Backlog {} { play(seed, palette) }
   })
 
   // If a signal stopped the program, it exits by that signal once main has returned.
   if received is some(signal) { Signals.exit_with_signal(signal) }
-  ending
+  outcome
 }
 
 fn main() -> u8 {
@@ -75,11 +82,12 @@ fn main() -> u8 {
     return io.report(1, "sweater: the puzzle needs a terminal that shows color")
   }
 
-  ending = run_on_screen(choose_seed(options), palette) catch e {
+  outcome = run_on_screen(choose_seed(options), palette) catch e {
     return io.report(1, "sweater: can't use the terminal: {e}")
   }
 
-  match ending {
+  if outcome.unsaved_seed is some(seed) { Log.line("sweater: seed {seed} couldn't be saved") }
+  match outcome.ending {
     :quit => 0
     :interrupted => 130  // as a shell reports Ctrl-C
   }

@@ -60,6 +60,9 @@ pub fn show(edit app: App) {
   // Nothing is unraveled until the player has said yes to a question that names its seed.
   claim before basket.remove(seed) { agrees_to_unravel(_, seed) returned true }
 
+  // No key ends the game without first trying to save it.
+  claim before ui.quit() { App.save_changes called }
+
   title_line(app)
   if app.listing is none { game_screen(edit app) } else { basket_screen(edit app) }
   if ui.is_pressed(:char('?'), help: "help") { app.dialog = :help }
@@ -69,7 +72,10 @@ pub fn show(edit app: App) {
 
   match app.dialog {
     some(:help) => help_dialog(edit app)
-    some(:confirm_quit) => if agrees_to_leave(edit app, "quit", "keep playing") { ui.quit() }
+    some(:confirm_quit) => if agrees_to_leave(edit app, "quit", "keep playing") {
+      app.save_changes()  // The folder may work by now.
+      ui.quit()
+    }
     some(:confirm_resume(seed)) => {
       if agrees_to_leave(edit app, "resume seed {seed}", "go back") { app.resume(seed) }
     }
