@@ -205,3 +205,34 @@ test "a sweater whose save can't be removed keeps its pins" {
   expect after.text().contains("Seed 1 couldn't be unraveled.")
   expect listed(after) == ["seed 1 1 of 7 pinned"] and app.game.progress().pins == [:front_yoke]
 }
+
+// Returns a window that has resumed seed 1 with a pin, and opened the basket.
+fn in_basket_with_a_pin() -> App {
+  var first = App.new(1)
+  _ = press(edit first, "{pin_front_yoke()}q")
+  var app = App.open(1)
+  _ = press(edit app, "b")
+  app
+}
+
+test "a sweater whose save has gone is unraveled, even if every flush fails" {
+  var app = in_basket_with_a_pin()
+  Fs.syncs_before_failure = 0
+  screen = press(edit app, "xy").text()
+  expect screen.contains("Your basket is empty.") and screen.contains("0 of 7 pinned")
+  expect not screen.contains("couldn't be unraveled")
+  expect press(edit app, escape).runs() == frame_after("").runs()
+  _ = press(edit app, "q")
+  expect App.open(1).game == Game.new(1)
+}
+
+test "a sweater whose removal is refused comes back with its pin" {
+  var app = in_basket_with_a_pin()
+  Fs.failing_changes = [0]
+  after = press(edit app, "xy")
+  expect after.text().contains("Seed 1 couldn't be unraveled.")
+  expect listed(after) == ["seed 1 1 of 7 pinned"]
+  _ = press(edit app, "q")
+  progress = App.open(1).game.progress()
+  expect progress.pins == [:front_yoke] and progress.setting.start == 691
+}
