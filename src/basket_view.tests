@@ -236,3 +236,31 @@ test "a sweater whose removal is refused comes back with its pin" {
   progress = App.open(1).game.progress()
   expect progress.pins == [:front_yoke] and progress.setting.start == 691
 }
+
+const most_calls_to_unravel = 30
+
+// What has become of the save since the basket listed it.
+type Fate = whole | damaged | gone
+
+test "whichever call fails, what the basket says of an unraveling is what I find next time" {
+  keep(1, [:collar])
+  var app = App.open(each(1, 2))
+  app.open_basket()
+  (fate, next_failures) = each((Fate.whole, 0), (:whole, 1), (:damaged, 0), (:gone, 0))
+  if fate is :damaged { Fs.write_file(machine.save_path(1), "moths") }
+  if fate is :gone { basket.remove(1) }
+
+  calls_that_work = each(0..=most_calls_to_unravel)
+  Fs.failing_calls = [calls_that_work] + List.filled(next_failures, 0)
+  app.unravel(1)
+  if calls_that_work == most_calls_to_unravel { expect Fs.failing_calls.size == 1 + next_failures }
+  Fs.failing_calls = []
+
+  is_refused = app.listing?.notice == "Seed 1 couldn't be unraveled."
+  expect is_refused == Fs.files.has(machine.save_path(1))
+  if app.seed == 1 {
+    expect (app.game.progress().pins == [:collar]) == is_refused
+    app.save_changes()
+    expect App.open(1).game == app.game
+  }
+}
