@@ -19,6 +19,7 @@
 13. The keys feel as quick after thousands of steps as after none.
 14. If the save folder works, leaving by q, Ctrl-C, SIGTERM or a closed terminal keeps my pins and my folding, whenever it happens and in any combination. The only exception is what another window saves or unravels.
 15. If I quit by a key and the sweater that I'm playing couldn't be saved, I'm told.
+16. What the basket says about an unraveling agrees with what I find when I come back.
 
 ## Other rules
 - A ribbed stitch takes two units, and shows the first.
@@ -44,7 +45,7 @@
 - "not saved" stays until a save succeeds, even if I resume another sweater meanwhile.
 - The basket lists what was saved when I opened it, or last unraveled a sweater. Enter reads the save again, and acts as `--seed` does if it has gone or been damaged since.
 - Enter on the sweater that I'm playing brings in another window's pins, and keeps whatever I couldn't save.
-- Once I've unraveled the sweater that I'm playing, leaving the basket goes to its strand, with no help. If a save can't be removed, the basket says so, and nothing is unpinned.
+- Once I've unraveled the sweater that I'm playing, leaving the basket goes to its strand, with no help.
 - A save is also damaged if it holds another seed's sweater, or isn't an ordinary file. It's set aside when its seed is opened, saved or unraveled, and never removed. If it can't be moved, it stays where it is, and nothing is saved over it.
 - A save that can't be read, as for lack of permission, isn't damaged, and is never written over. It's left out of the basket. Its seed begins afresh with "That save couldn't be read.", and is "not saved" until it can be.
 - In 16 colors the table is blue, all missing pieces are one gray, and the lamps go from gray through red and yellow to white. The green lamp has the grass's color there.

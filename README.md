@@ -52,6 +52,8 @@ b lists your sweaters, the latest saved first, with the selected one's front bes
 | x, then y | Unravel it again, which removes it and all its pins. If you're playing it, it starts afresh |
 | Esc or b, q | Go back, quit |
 
+A sweater counts as unraveled once its save has gone from the folder, even on a failing disk. The basket says that it couldn't be only if the save may still be there, and then nothing is unpinned.
+
 Saves are kept in `$XDG_STATE_HOME/unraveled-sweater`, or else in `~/.local/state/unraveled-sweater`, with names such as `seed-7.json`.
 
 If a save fails, you play on, and the title line says "not saved" until one succeeds. If a pin couldn't be saved, q and resuming another sweater ask first. If you end by q, y or Ctrl-C, and the sweater that you're playing needed saving but couldn't be saved, the game says so on standard error once the terminal is back to normal: `sweater: seed 7 couldn't be saved`. It still exits with 0, or with 130 after Ctrl-C.

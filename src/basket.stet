@@ -140,12 +140,24 @@ spec fn replaces(written: Progress, found: Found, own: Progress) -> Bool {
   }
 }
 
-// Removes a sweater's save, unless it has been damaged, in which case it's set aside.
+// Removes a sweater's save, unless it has been damaged, in which case it's set aside. Fails only if
+// the save may still be there.
 pub fn remove(seed: u32) {
   claim before Folder.remove(_, name, _) { name == file_name(seed) }
 
+  try_to_remove(seed) catch e {
+    folder = existing_folder() else return
+    if folder.stat(file_name(seed)) is not none { fail e }
+  }
+}
+
+fn try_to_remove(seed: u32) {
   if existing_folder() is none { return }
   folder = Folder.open_to_edit(place())
   _lock = folder.lock(longest_wait)
-  if look_up_or_set_aside(folder, seed) is :saved(_) { folder.remove(file_name(seed)) }
+  if look_up_or_set_aside(folder, seed) is not :saved(_) { return }
+  folder.remove(file_name(seed), durable: false)
+
+  // It has gone even if this fails, and a disk that fails here may not let us look again.
+  folder.sync() catch _ {}
 }

@@ -54,3 +54,13 @@ test "SIGTERM in the middle of a slow save doesn't lose the pin" {
       and saved_progress(1).pins == [:front_yoke, :collar]
   })
 }
+
+test "an unraveling outlasts a power cut" {
+  on_a_machine(() => {
+    window = resumed_at(Setting { start: 691, shape: Shape { width: 31 } })
+    window.press("+bxy")
+    window.check_shows(["Your basket is empty."])
+    power_loss()
+    open("--seed 1").check_shows(["0 of 7 pinned"])
+  })
+}
