@@ -159,5 +159,5 @@ fn try_to_remove(seed: u32) {
   folder.remove(file_name(seed), durable: false)
 
   // It has gone even if this fails, and a disk that fails here may not let us look again.
-  folder.sync() catch _ {}
+  io.sync_parent("{place()}/{file_name(seed)}") catch _ {}
 }
