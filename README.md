@@ -85,12 +85,13 @@ These rules are about what the game does once it's asked to move, pin, save and 
 
 That a sweater comes back as you left it is only partly proved. Reading a save, telling a good one from a damaged one, giving each seed a file name of its own, and keeping other windows out during a save are only tested. These parts are proved:
 - Before a pin is announced, it has been saved, or the game has been marked "not saved".
-- Asked to save, the game tries exactly when the sweater has changed. It's marked "not saved" if that fails, and the mark is cleared if it succeeds.
+- Asked to save, the game looks at any save that it resumed or wrote. It tries exactly when the sweater has changed, or that save has been found damaged and not written since. It's marked "not saved" if that fails, and the mark is cleared if it succeeds.
+- The game is asked to save before q or y ends it.
 - A save is written to its seed's file. Its text holds this window's folding, and exactly the pins that this window has or that were read from the earlier save.
 - Once a save has been read, the sweater that's rebuilt from it has its pins and no others, its setting and its facing.
 - A sweater is unraveled only after the question about its seed reports a yes, and only that seed's file is removed. Which key means yes is only tested.
 
-In the first two, "saved" and "changed" go by the window's own record of what it last opened or saved, and not by what's in the file now. That the record is right when a sweater is opened is only tested.
+In the first two, "saved" and "changed" go by the window's own record of what it last opened or saved. A file that has been removed or replaced since then doesn't change that. That the record is right when a sweater is opened, including whether it had a save, is only tested.
 
 **The picture**
 - When the sweater is laid out, every stitch on it comes from a pinned piece, and lies where the pattern says. Only unpinned pieces are marked as missing, and no piece has a hole. That the pieces stay inside the picture is checked on every call, and that they fit together is only tested.
@@ -100,7 +101,10 @@ In the first two, "saved" and "changed" go by the window's own record of what it
 - What each key does, the dialogs and the messages, and starting and stopping on a terminal.
 - That u works only on the strand, and that visiting the sweater, the basket, the help or a question keeps your steps. That a key doesn't copy the steps, which would slow it down, is tested with a million of them.
 - That the basket and each way of leaving save the sweater, which sweater opens at the start, the basket's order and picture, and what happens to a save that's damaged or can't be read.
-- That a pin outlasts a kill, a power cut or a failing disk, with two windows pinning at once on a simulated machine. Another test compares two windows that pin, save, resume and unravel in any order with a plain model.
+- That the pins and the folding outlast any mix of ways to leave, at drawn moments of a save that's kept waiting. That a signal saves on a hung terminal is tested with a fake one and with the built program.
+- That quitting by a key says "couldn't be saved" just when the next run would show something else, after drawn histories of moves, pins, damage and a full disk.
+- That the basket says "couldn't be unraveled" just when the save is still there, with each of an unraveling's disk calls failing in turn.
+- That a pin outlasts a kill, a power cut or a failing disk, with two windows pinning at once on a simulated machine. Another test compares two windows that pin, save, resume and unravel in any order, while saves are damaged, with a plain model.
 - What's drawn. Tests read the colors back from the screen. They compare the folding, its lamps and the 14-row meter with a separate model that knows only the strand and the setting, at five window sizes. They also check the map, the straight strand, and the sweater from half size to triple size. In 16 colors, they check only that the dyes stay apart, and the lamps of a collar and a cuff.
 - On a sample of seeds, that each piece has its own shape, that its own setting pins it and not another piece, that no other stretch of the strand shows it or its mirror image, and that together they rebuild the painting with every sheep whole.
 - On a sample of seeds and of foldings around each piece, that a near miss is found just where the piece really begins that far off on the strand. The proof goes only by the picture.
