@@ -44,7 +44,7 @@
 - A signal leaves the game 5 seconds to finish what it's doing and to save. On a hung terminal it saves at once, but may take about 12 seconds to end, and keys that it hadn't read are dropped.
 - "not saved" stays until a save succeeds, even if I resume another sweater meanwhile.
 - The basket lists what was saved when I opened it, or last unraveled a sweater. Enter reads the save again, and acts as `--seed` does if it has gone or been damaged since.
-- Enter on the sweater that I'm playing brings in another window's pins, and keeps whatever I couldn't save.
+- Enter on the sweater that I'm playing first saves it, as leaving does. It then brings in another window's pins, and keeps whatever I couldn't save.
 - Once I've unraveled the sweater that I'm playing, leaving the basket goes to its strand, with no help.
 - A save is also damaged if it holds another seed's sweater, or isn't an ordinary file. It's set aside when its seed is opened, saved or unraveled, and never removed. If it can't be moved, it stays where it is, and nothing is saved over it.
 - A save that can't be read, as for lack of permission, isn't damaged, and is never written over. It's left out of the basket. Its seed begins afresh with "That save couldn't be read.", and is "not saved" until it can be.

@@ -55,8 +55,10 @@ fn play(seed: u32, palette: ColorSupport) -> Outcome {
     })
   }
 
-  // A signal or a closed terminal has canceled this task, which would stop an ordinary save.
+  // Ctrl-C and a signal both interrupt the view, but only a signal cancels this task.
   is_by_key = ending is :quit or not tasks.is_canceled()
+
+  // An ordinary save would be stopped by that, or by a signal that comes while it waits.
   if ending is :interrupted { as_cleanup(() => app.save_changes()) }
 
   // This blocks if the terminal has hung, so it has to come after the save.
