@@ -1,6 +1,6 @@
 import system { FakeDisk }
 import ./game { Game }
-import ./machine { save_path }
+import ./helpers/machine { save_path }
 import ./pattern { Part }
 
 with Env = machine.environment(), Fs, Disk, FileInfo, FileControl = FakeDisk.new()

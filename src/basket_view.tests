@@ -4,9 +4,9 @@ import extra/tui { Frame }
 import ./app { App }
 import ./basket
 import ./game { Game, Progress }
-import ./machine
-import ./player { down, escape, keys_for, up }
-import ./screens { listed }
+import ./helpers/machine
+import ./helpers/player { down, escape, keys_for, up }
+import ./helpers/screens { listed }
 import ./view
 
 with Env = machine.environment(), Fs, Disk, FileInfo, FileControl = FakeDisk.new()

@@ -1,4 +1,4 @@
-import ./swatches { letters, yarn }
+import ./helpers/swatches { letters, yarn }
 
 fn folded(strand: Str, start: Size, shape: Shape, row_count: Size) -> List<Text> {
   fold(yarn(strand), Setting { start, shape }, row_count).map(row => letters(row))

@@ -1,4 +1,4 @@
-import ./swatches { letters }
+import ./helpers/swatches { letters }
 
 fn after(moves: [Move]) -> Game {
   var game = Game.new(1)

@@ -3,9 +3,9 @@ import sockets { FakeSignals }
 import system { FakeDisk, FakeLog, FakeStdin, FakeStdout }
 import tasks
 import unix { FakeTerminal }
-import ./machine
+import ./helpers/machine
 import ./main
-import ./player { right }
+import ./helpers/player { right }
 import ./save
 
 with Env = machine.environment(),

@@ -1,4 +1,4 @@
-import ./swatches { yarn }
+import ./helpers/swatches { yarn }
 
 const cuff = Shape { width: 4, ribbing: 1, taper: 1 }
 

@@ -1,9 +1,9 @@
 // What's kept, and what the player is told, when something goes wrong as they leave.
 import server/scenarios { read_file_bytes, wait, write_file }
 import ./fold { Setting, Shape }
-import ./machine { save_path }
-import ./player { down, escape }
-import ./windows {
+import ./helpers/machine { save_path }
+import ./helpers/player { down, escape }
+import ./helpers/windows {
   Exit, Window, begin, go_to, on_a_machine, open, resumed_at, saved_progress, while_busy,
   write_save,
 }

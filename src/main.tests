@@ -6,9 +6,9 @@ import extra/tui { Color }
 import ./dye { Dye }
 import ./fold { Setting, Shape }
 import ./grid { Grid }
-import ./machine
-import ./player { keys_for }
-import ./screens
+import ./helpers/machine
+import ./helpers/player { keys_for }
+import ./helpers/screens
 import ./game
 import ./pattern
 

@@ -1,5 +1,5 @@
 import ./fold { Setting, Shape }
-import ./swatches { yarn }
+import ./helpers/swatches { yarn }
 
 fn reading(strand: Str, shape: Shape, row_count: Size) -> Agreement {
   overall(fold.fold(yarn(strand), Setting { start: 0, shape }, row_count))

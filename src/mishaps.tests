@@ -1,7 +1,7 @@
 // What has to hold of saves whatever fails, and whatever other windows do meanwhile.
 import server/scenarios { power_loss, wait }
 import ./pattern { Part }
-import ./windows { Window, begin, on_a_machine, open, resumed_at, saved_progress }
+import ./helpers/windows { Window, begin, on_a_machine, open, resumed_at, saved_progress }
 import ./fold { Setting, Shape }
 
 with scenarios

@@ -1,7 +1,7 @@
 import ./fold { Shape }
 import ./knitting { Picture }
 import ./pattern { Part }
-import ./swatches { yarn }
+import ./helpers/swatches { yarn }
 import ./sweater
 
 const plain = Shape { width: 4 }

@@ -1,4 +1,4 @@
-import ./swatches { yarn }
+import ./helpers/swatches { yarn }
 
 const yoke = Setting { start: 2, shape: Shape { width: 4 } }
 const collar = Setting { start: 11, shape: Shape { width: 4, ribbing: 2 } }

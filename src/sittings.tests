@@ -1,9 +1,9 @@
 // Sweaters that are put down and picked up again, on a terminal with 16 colors.
 import random
 import server/scenarios { becomes_true, read_file_bytes, remove_file, write_file }
-import ./machine { save_path }
-import ./player { down, escape, right, up }
-import ./windows { Exit, begin, go_to, on_a_machine, open }
+import ./helpers/machine { save_path }
+import ./helpers/player { down, escape, right, up }
+import ./helpers/windows { Exit, begin, go_to, on_a_machine, open }
 
 with scenarios
 

@@ -1,7 +1,7 @@
 import ./app { App }
 import ./dye { Dye }
 import ./fold { Setting, Shape }
-import ./screens
+import ./helpers/screens
 import ./winning
 
 test "at its own setting, a piece is drawn whole, centered and the right way up" {

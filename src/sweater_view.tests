@@ -1,5 +1,5 @@
 import ./app { App, Screen }
-import ./screens
+import ./helpers/screens
 import ./winning
 
 // Where a window of this size has the sweater, in dots. Each square of `zoom` dots shows a stitch,

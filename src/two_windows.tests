@@ -4,7 +4,7 @@ import system { FakeDisk }
 import ./app { App }
 import ./basket
 import ./game { Game }
-import ./machine
+import ./helpers/machine
 import ./winning
 import ./fold
 

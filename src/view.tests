@@ -2,8 +2,8 @@
 import system { FakeDisk }
 import ./app { Dialog, Screen }
 import ./fold { Setting, Shape }
-import ./machine
-import ./player { down, end, home, keys_for, left, page_down, page_up, right, up }
+import ./helpers/machine
+import ./helpers/player { down, end, home, keys_for, left, page_down, page_up, right, up }
 import ./winning
 
 with Env = machine.environment(), Fs, Disk, FileInfo, FileControl = FakeDisk.new()

@@ -2,13 +2,13 @@
 import io
 import extra/tui { Frame }
 import server/scenarios { HostProcess, main_host, read_file_bytes, start_command, wait, write_file }
-import ./fold { Setting, Shape }
-import ./game { Progress }
+import ../fold { Setting, Shape }
+import ../game { Progress }
 import ./machine
-import ./main
-import ./pattern { Part }
+import ../main
+import ../pattern { Part }
 import ./player { keys_for }
-import ./save { Save }
+import ../save { Save }
 import ./screens
 
 pub fn on_a_machine(scene: fn()) {

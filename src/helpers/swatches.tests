@@ -1,6 +1,6 @@
 // Tests write yarn as letters: a is the first dye, b the second, and so on.
-import ./dye { Dye }
-import ./fold { Row }
+import ../dye { Dye }
+import ../fold { Row }
 
 pub fn yarn(text: Str) -> List<Dye> { text.bytes.map(letter => Dye.all[letter - 'a']) }
 

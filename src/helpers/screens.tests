@@ -1,9 +1,9 @@
 // Draws the whole interface, and reads it back as the colors that a player would see.
 import extra/term_ui as ui
 import extra/tui { Color, Frame }
-import ./app { App }
-import ./grid { Grid }
-import ./view
+import ../app { App }
+import ../grid { Grid }
+import ../view
 
 pub fn draw(take app: App, size: (Int, Int) = (80, 24)) -> Frame {
   var session = ui.Session.new(size)

@@ -1,5 +1,5 @@
 // A player who knows the answers.
-import ./fold { Setting }
+import ../fold { Setting }
 
 pub const escape = "\x1b"
 pub const up = "\x1b[A"
