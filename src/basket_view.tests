@@ -1,13 +1,11 @@
 import io
 import system { FakeDisk }
-import extra/tui { Frame }
 import ./app { App }
 import ./basket
 import ./game { Game, Progress }
 import ./helpers/machine
 import ./helpers/player { down, escape, keys_for, up }
-import ./helpers/screens { listed }
-import ./view
+import ./helpers/screens { frame_after, listed, press, text_after }
 
 with Env = machine.environment(), Fs, Disk, FileInfo, FileControl = FakeDisk.new()
 
@@ -15,28 +13,15 @@ fn keep(seed: u32, pins: [Part]) {
   basket.keep(seed, Progress { ..Game.new(seed).progress(), pins })
 }
 
-fn press(edit app: App, keys: Str) -> Frame {
-  var session = ui.Session.new((80, 24))
-  session.send_keys(keys, uses_alt: false)
-  session.render((edit provider) => with ui.View = edit provider { view.show(edit app) })
-}
-
-fn frame_after(keys: Str) -> Frame {
-  var app = App.new(1)
-  press(edit app, keys)
-}
-
 test "an empty basket says so" {
-  expect frame_after("b" + each("", up, down, "\r", "x", "xy"))
-    .text()
-    .contains("Your basket is empty.")
+  expect text_after("b" + each("", up, down, "\r", "x", "xy")).contains("Your basket is empty.")
   expect not Fs.is_folder("state")
 }
 
 test "a basket that can't be read says so" {
   keep(2, [])
   Fs.denied = [machine.folder]
-  expect frame_after("b").text().contains("The save folder couldn't be read.")
+  expect text_after("b").contains("The save folder couldn't be read.")
 }
 
 test "opening the basket saves a changed sweater, which comes first" {
@@ -86,7 +71,7 @@ test "the basket can be drawn at any size" (columns: u8, rows: u8) {
 
 test "every screen's keys fit on its last line" {
   keep(2, [])
-  expect frame_after(each("", "\t", "b")).text().trim_end().ends_with("q quit")
+  expect text_after(each("", "\t", "b")).trim_end().ends_with("q quit")
 }
 
 fn pin_front_yoke() -> Text {
@@ -110,7 +95,7 @@ test "resuming another sweater asks first if a pin couldn't be saved" {
 test "it doesn't ask if only the folding is lost" {
   keep(2, [])
   Fs.free_bytes = 0
-  expect frame_after("+b\r").text().contains("Welcome back.")
+  expect text_after("+b\r").contains("Welcome back.")
 }
 
 test "nor if the pin can be saved by now" {
@@ -153,7 +138,7 @@ test "resuming the open sweater keeps its pin and folding if its damaged save ca
 test "resuming the open sweater forgets its steps, whether or not they led to a save" {
   keep(1, [])
   Fs.free_bytes = each(0, 1_000_000)
-  screen = frame_after("+b\ru").text()
+  screen = text_after("+b\ru")
   expect screen.contains("25 stitches") and screen.contains("Nothing to take back.")
 }
 
@@ -186,7 +171,7 @@ test "unraveling another sweater leaves the open one as it was" {
 test "unraveling the last sweater empties the basket, until another window saves it again" {
   var other = App.new(1)
   _ = press(edit other, pin_front_yoke())
-  expect frame_after("bxy").text().contains("Your basket is empty.")
+  expect text_after("bxy").contains("Your basket is empty.")
   expect listed(press(edit other, "\t+b")) == ["seed 1 1 of 7 pinned"]
 }
 

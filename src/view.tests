@@ -1,52 +1,35 @@
-// A Session runs the view with no terminal.
+// What the keys do on the strand and the sweater, and what the screen says.
 import system { FakeDisk }
 import ./app { Dialog, Screen }
 import ./fold { Setting, Shape }
 import ./helpers/machine
 import ./helpers/player { down, end, home, keys_for, left, page_down, page_up, right, up }
+import ./helpers/screens { draw, press, respond, text_after }
 import ./winning
 
 with Env = machine.environment(), Fs, Disk, FileInfo, FileControl = FakeDisk.new()
 
-fn render(edit session: ui.Session, edit app: App) -> tui.Frame {
-  session.render((edit provider) => with ui.View = edit provider { show(edit app) })
-}
-
-// Returns the text on the screen after these keys are typed.
-fn press(edit app: App, keys: Str) -> Text {
-  var session = ui.Session.new((80, 24))
-  session.send_keys(keys)
-  render(edit session, edit app).text()
-}
-
-fn started() -> App { App.new(1) }
-
-fn screen_after(keys: Str) -> Text {
-  var app = started()
-  press(edit app, keys)
-}
-
 fn keys_to_pin(piece: Size) -> Text {
-  keys_for(started().game.sweater.puzzle.pieces[piece].knitted_as) + "\r"
+  keys_for(App.new(1).game.sweater.puzzle.pieces[piece].knitted_as) + "\r"
 }
 
 test "the keys turn the dials" {
-  expect screen_after("{right}{right}{left}").contains("Start    1 of")
-  expect screen_after("{page_up}{page_up}{page_down}{up}{up}{down}").contains("Start    264 of")
-  expect screen_after("++=-").contains("26 stitches")
-  expect screen_after("rrrR").contains("Ribbing  2 rows")
-  expect screen_after("ttttT").contains("every 3 rows")
-  expect screen_after("rt0") == screen_after("")
+  expect text_after("{right}{right}{left}").contains("Start    1 of")
+  expect text_after("{page_up}{page_up}{page_down}{up}{up}{down}").contains("Start    264 of")
+  expect text_after("++=-").contains("26 stitches")
+  expect text_after("rrrR").contains("Ribbing  2 rows")
+  expect text_after("ttttT").contains("every 3 rows")
+  expect text_after("rt0") == text_after("")
 }
 
 test "Home and End go to the strand's first and last row" {
-  expect screen_after(end).contains("Start    5,808 of 5,832")
-  expect screen_after(end + home) == screen_after("")
+  expect text_after(end).contains("Start    5,808 of 5,832")
+  expect text_after(end + home) == text_after("")
 }
 
 test "the keys reach any setting from any other" (first: Setting, second: Setting) {
   set_time_limit(120s)  // Each run types a few hundred keys, and the view runs after every one.
-  var app = started()
+  var app = App.new(1)
   for setting in [first, second] {
     target = Setting { ..setting, start: setting.start % (app.game.length() + 1) }
     _ = press(edit app, keys_for(target))
@@ -56,17 +39,17 @@ test "the keys reach any setting from any other" (first: Setting, second: Settin
 
 test "the dials don't turn while the sweater or the help hides them" {
   keys = each(up, right, end, "+", "r", "t")
-  expect screen_after(each("\t", "?") + keys + "\r") == screen_after("")
+  expect text_after(each("\t", "?") + keys + "\r") == text_after("")
 }
 
 test "the meter has no reading on the strand's last row" {
-  expect screen_after(end).contains("no rows to compare")
+  expect text_after(end).contains("no rows to compare")
 }
 
 test "a wrong pin is explained until the next move" {
-  expect screen_after("\r").contains("No piece") and screen_after("\r").contains("0 of 7 pinned")
-  expect not screen_after("\r+").contains("No piece")
-  expect not screen_after("\r\t").contains("No piece")
+  expect text_after("\r").contains("No piece") and text_after("\r").contains("0 of 7 pinned")
+  expect not text_after("\r+").contains("No piece")
+  expect not text_after("\r\t").contains("No piece")
 }
 
 const no_piece = "No piece looks like that. Is it sharp, with its bottom edge on the first row?"
@@ -75,13 +58,13 @@ const no_piece = "No piece looks like that. Is it sharp, with its bottom edge on
 fn refused_at(edit app: App, setting: Setting) -> Text {
   winning.turn_dials(edit app.game, setting)
   before = copy app
-  screen = press(edit app, "\r")
+  screen = press(edit app, "\r").text()
   expect app == App { ..before, notice: app.notice }
   screen.lines()[22]
 }
 
 fn enter_says(start: Size, width: fold.Width, ribbing: fold.Ribbing, taper: fold.Taper) -> Text {
-  var app = started()
+  var app = App.new(1)
   if each(false, true) { _ = press(edit app, up) }  // This mirrors the screen.
   refused_at(edit app, Setting { start, shape: Shape { width, ribbing, taper } })
 }
@@ -112,24 +95,25 @@ test enter_says {
 }
 
 test "a near miss leaves the hint alone, and its advice leads to the pin" {
-  var app = started()
-  screen = press(edit app, keys_for(Setting { start: 195, shape: Shape { width: 31 } }) + "\r")
+  var app = App.new(1)
+  screen =
+    press(edit app, keys_for(Setting { start: 195, shape: Shape { width: 31 } }) + "\r").text()
   expect ["Nearly!", "Start    195 of", "Hint     66%", "0 of 7 pinned"].all(
     text => screen.contains(text)
   )
-  expect not press(edit app, down).contains("Nearly!")
-  expect press(edit app, "\r").contains("That's the front yoke!")
+  expect not press(edit app, down).text().contains("Nearly!")
+  expect press(edit app, "\r").text().contains("That's the front yoke!")
 }
 
 test "a body that's sharp above its ribbing is pinned once that's brought in" {
   refused = keys_for(Setting { start: 3324, shape: Shape { width: 31 } }) + "\r"
-  expect not screen_after(refused + each("r", "\t")).contains("Nearly!")
-  expect screen_after(refused + "r{down}r{down}").contains("Start    3,200 of")
-  expect screen_after(refused + "r{down}r{down}\r").contains("That's the front body!")
+  expect not text_after(refused + each("r", "\t")).contains("Nearly!")
+  expect text_after(refused + "r{down}r{down}").contains("Start    3,200 of")
+  expect text_after(refused + "r{down}r{down}\r").contains("That's the front body!")
 }
 
 test "nothing is nearly a piece that has been pinned" {
-  var app = started()
+  var app = App.new(1)
   _ = press(edit app, keys_to_pin(0) + "\t")
   shape = Shape { width: 31 }
   expect refused_at(edit app, Setting { start: 195, shape }) == no_piece
@@ -138,60 +122,58 @@ test "nothing is nearly a piece that has been pinned" {
 }
 
 test "each piece can be reached and pinned with the keys" {
-  expect screen_after(keys_to_pin(each(0..7))).contains("1 of 7 pinned")
+  expect text_after(keys_to_pin(each(0..7))).contains("1 of 7 pinned")
 }
 
 test "a pin shows its side of the sweater, which can be turned over" {
-  var app = started()
+  var app = App.new(1)
   back_yoke = app.game.sweater.puzzle.pieces.find_where(piece => piece.part is :back_yoke)
-  screen = press(edit app, keys_to_pin(back_yoke else panic("there's no back yoke")))
+  screen = press(edit app, keys_to_pin(back_yoke else panic("there's no back yoke"))).text()
   expect screen.contains("That's the back yoke!") and screen.contains("The back")
-  expect press(edit app, " ").contains("The front")
-  expect press(edit app, " ").contains("The back")
-  expect press(edit app, "\t").contains("Width")
+  expect press(edit app, " ").text().contains("The front")
+  expect press(edit app, " ").text().contains("The back")
+  expect press(edit app, "\t").text().contains("Width")
 }
 
 test "Tab shows the sweater, and the key that leaves it pins nothing" {
-  in_focus = keys_for(started().game.sweater.puzzle.pieces[0].knitted_as)
-  expect screen_after(in_focus + "\t").contains("The front")
-  expect screen_after(in_focus + "\t" + each("\t", "\r", "\x1b")) == screen_after(in_focus)
+  in_focus = keys_for(App.new(1).game.sweater.puzzle.pieces[0].knitted_as)
+  expect text_after(in_focus + "\t").contains("The front")
+  expect text_after(in_focus + "\t" + each("\t", "\r", "\x1b")) == text_after(in_focus)
 }
 
 test "a piece can be pinned from either side" {
-  var app = started()
+  var app = App.new(1)
   is_turned = each(false, true)
   if is_turned { _ = press(edit app, up) }
   piece = app.game.sweater.puzzle.pieces[each(0..7)]
   winning.turn_dials(edit app.game, piece.knitted_as)
   expect app.game.is_turned == is_turned
-  expect press(edit app, "\r").contains("That's the {piece.part.name.replace("_", " ")}!")
+  expect press(edit app, "\r").text().contains("That's the {piece.part.name.replace("_", " ")}!")
 }
 
 test "a piece counts only once" {
-  screen = screen_after(keys_to_pin(0) + "\t" + keys_to_pin(0))
+  screen = text_after(keys_to_pin(0) + "\t" + keys_to_pin(0))
   expect screen.contains("already pinned the front yoke") and screen.contains("1 of 7 pinned")
 }
 
 test "u after a pin brings back its folding, and the piece stays pinned and saved" {
-  var app = started()
+  var app = App.new(1)
   piece = app.game.sweater.puzzle.pieces[each(0..7)]
   _ = press(edit app, keys_for(piece.knitted_as))
   sharp = game.Progress { ..app.game.progress(), pins: [piece.part] }
-  expect press(edit app, "\r\tu").contains("1 of 7 pinned") and app.game.progress() == sharp
+  expect press(edit app, "\r\tu").text().contains("1 of 7 pinned") and app.game.progress() == sharp
   expect App.open(1).game.setting.start == piece.end  // u doesn't save, any more than a move does.
-  expect press(edit app, "\r").contains("You've already pinned")
+  expect press(edit app, "\r").text().contains("You've already pinned")
   _ = press(edit app, "b")
   expect App.open(1).game.progress() == sharp
 }
 
 test "a refused pin isn't a step" {
   before = each("+", keys_to_pin(0) + "\tu")
-  expect screen_after(before + "\ru") == screen_after(before + "u")
+  expect text_after(before + "\ru") == text_after(before + "u")
 }
 
-test "u leaves the same side of the sweater up" {
-  expect screen_after("+ u\t").contains("The back")
-}
+test "u leaves the same side of the sweater up" { expect text_after("+ u\t").contains("The back") }
 
 type Action = move(u8) | take_back | other(u8)
 
@@ -217,7 +199,7 @@ const move_keys: List<Text> = [
 const other_keys: List<Text> = ["\r", " ", "U", "\tu\t", "bub", "?u?"]
 
 test "u agrees with a plain list of foldings" (actions: List<Action>) {
-  var app = started(), earlier = List<(Setting, Bool)>()
+  var app = App.new(1), earlier = List<(Setting, Bool)>()
   winning.turn_dials(edit app.game, app.game.sweater.puzzle.pieces[0].knitted_as)
   for action in actions + List.filled(actions.size, Action.take_back) {
     before = app.game.progress()
@@ -249,40 +231,36 @@ test "a cuff isn't taken for the collar while its sleeve's taper is still to be 
 }
 
 test "the last pin, and no earlier one, brings the flock home" {
-  var app = started()
+  var app = App.new(1)
   for piece in reverse 0..7 {
-    expect press(edit app, keys_to_pin(piece)).contains("the flock is home") == (piece == 0)
+    expect press(edit app, keys_to_pin(piece)).text().contains("the flock is home") == (piece == 0)
     _ = press(edit app, "\t")
   }
 }
 
 test "a screen of any size can be drawn" (columns: u8, rows: u8, screen: Screen, dialog: Dialog?) {
-  var app = App { ..started(), screen, dialog }, session = ui.Session.new((Int(columns), Int(rows)))
-  _ = render(edit session, edit app)
+  _ = draw(App { ..App.new(1), screen, dialog }, (Int(columns), Int(rows)))
 }
 
 test "a window that's too small says so" {
-  var app = started(), session = ui.Session.new(each((79, 24), (80, 16)))
-  expect render(edit session, edit app).text().contains("too small")
+  expect draw(App.new(1), each((79, 24), (80, 16))).text().contains("too small")
 }
 
 test "the help fits the screen, and the Enter that closes it pins nothing" {
-  expect help.lines().all(line => screen_after("?").contains(line))
-  expect screen_after("?").contains("green lamp") and screen_after("?").contains("open the basket")
-  expect screen_after("?" + each("\r", "?", "\x1b")) == screen_after("")
+  expect help.lines().all(line => text_after("?").contains(line))
+  expect text_after("?").contains("green lamp") and text_after("?").contains("open the basket")
+  expect text_after("?" + each("\r", "?", "\x1b")) == text_after("")
 }
 
 test "the help lists u, and leaves the title line in view" {
-  screen = screen_after("?")
+  screen = text_after("?")
   expect screen.contains("u               take back your last step")
-  expect screen.lines()[0] == screen_after("").lines()[0] and screen.contains("enter play")
+  expect screen.lines()[0] == text_after("").lines()[0] and screen.contains("enter play")
 }
 
 fn quits_after(keys: Str) -> Bool {
-  var app = started(), session = ui.Session.new((80, 24))
-  session.send_keys(keys)
-  _ = render(edit session, edit app)
-  session.has_quit()
+  var app = App.new(1)
+  respond(edit app, keys).has_quit
 }
 
 test "q asks first if pins would be lost" {
@@ -293,13 +271,13 @@ test "q asks first if pins would be lost" {
 
 test "declining to quit goes back to the game as it was" {
   Fs.free_bytes = 0
-  expect screen_after(keys_to_pin(0) + "q").contains("Your pins won't be kept")
-  expect screen_after(keys_to_pin(0) + "q" + each("n", "\x1b")) == screen_after(keys_to_pin(0))
+  expect text_after(keys_to_pin(0) + "q").contains("Your pins won't be kept")
+  expect text_after(keys_to_pin(0) + "q" + each("n", "\x1b")) == text_after(keys_to_pin(0))
 }
 
 test "u does nothing at q's question, which keeps the steps" {
   Fs.free_bytes = 0
-  expect screen_after(keys_to_pin(0) + "\t+qunu") == screen_after(keys_to_pin(0) + "\t")
+  expect text_after(keys_to_pin(0) + "\t+qunu") == text_after(keys_to_pin(0) + "\t")
 }
 
 fn keys_to_finish() -> Text { List.filled_by(7, piece => keys_to_pin(piece)).join("\t") }
@@ -310,20 +288,19 @@ test "q doesn't ask once the pins are saved, or from the opening help" {
 
 test "q asks about a finished sweater that couldn't be saved" {
   Fs.free_bytes = 0
-  screen = screen_after(keys_to_finish() + "q")
+  screen = text_after(keys_to_finish() + "q")
   expect screen.contains("Your pins won't be kept.") and not screen.contains("unfinished")
   expect screen.lines()[0].ends_with("not saved  7 of 7 pinned")
 }
 
 test "q doesn't ask if only the folding is lost, or if the pin can be saved by now" {
-  var app = started(), session = ui.Session.new((80, 24))
+  var app = App.new(1)
   (room_at_pin, room_at_quit) = each((1_000_000, 0), (0, 1_000_000))
   Fs.free_bytes = room_at_pin
   _ = press(edit app, keys_to_pin(0))
   Fs.free_bytes = room_at_quit
-  session.send_keys("\t+q")
-  _ = render(edit session, edit app)
-  expect session.has_quit() and App.open(1).game.progress().pins == [:front_yoke]
+  expect respond(edit app, "\t+q").has_quit
+  expect App.open(1).game.progress().pins == [:front_yoke]
 }
 
 test "a sweater that's only looked at leaves no trace" {
@@ -331,11 +308,11 @@ test "a sweater that's only looked at leaves no trace" {
 }
 
 test "a save that can't be read says so, and keeps its pins" {
-  _ = screen_after(keys_to_pin(0))
+  _ = text_after(keys_to_pin(0))
   Fs.denied = [machine.save_path(1)]
   var app = App.open(1)
-  expect press(edit app, "\r").contains("That save couldn't be read.")
-  expect press(edit app, keys_to_pin(4)).contains("not saved")
+  expect press(edit app, "\r").text().contains("That save couldn't be read.")
+  expect press(edit app, keys_to_pin(4)).text().contains("not saved")
   Fs.denied = []
   _ = press(edit app, "q")
   expect App.open(1).game.progress().pins == [:front_yoke, :front_body]
@@ -343,5 +320,5 @@ test "a save that can't be read says so, and keeps its pins" {
 
 test "the title names the seed, so that a sweater can be played again" {
   var app = App.new(98_765)
-  expect press(edit app, "").contains("seed 98765 ")
+  expect press(edit app, "").text().contains("seed 98765 ")
 }

@@ -1,14 +1,32 @@
-// Draws the whole interface, and reads it back as the colors that a player would see.
+// Runs the whole interface with no terminal, and reads it back as a player would see it.
 import extra/term_ui as ui
 import extra/tui { Color, Frame }
 import ../app { App }
 import ../grid { Grid }
 import ../view
 
-pub fn draw(take app: App, size: (Int, Int) = (80, 24)) -> Frame {
+pub data Response { frame: Frame, has_quit: Bool }
+
+pub fn respond(edit app: App, keys: Str, size: (Int, Int) = (80, 24)) -> Response {
   var session = ui.Session.new(size)
-  session.render((edit provider) => with ui.View = edit provider { view.show(edit app) })
+  session.send_keys(keys)
+  frame = session.render((edit provider) => with ui.View = edit provider { view.show(edit app) })
+  Response { frame, has_quit: session.has_quit() }
 }
+
+pub fn press(edit app: App, keys: Str) -> Frame { respond(edit app, keys).frame }
+
+pub fn draw(take app: App, size: (Int, Int) = (80, 24)) -> Frame {
+  respond(edit app, "", size).frame
+}
+
+// These two type the keys at a fresh seed 1.
+pub fn frame_after(keys: Str) -> Frame {
+  var app = App.new(1)
+  press(edit app, keys)
+}
+
+pub fn text_after(keys: Str) -> Text { frame_after(keys).text() }
 
 // Each cell is two dots, one above the other. Letters and lines count as their background.
 pub fn dots(frame: Frame) -> Grid<Color> {
