@@ -4,7 +4,7 @@ import ./app { App }
 import ./basket
 import ./game { Game, Progress }
 import ./helpers/machine
-import ./helpers/player { down, escape, keys_for, up }
+import ./helpers/player { down, escape, pin_front_yoke, up }
 import ./helpers/screens { frame_after, listed, press, text_after }
 
 with Env = machine.environment(), Fs, Disk, FileInfo, FileControl = FakeDisk.new()
@@ -74,15 +74,11 @@ test "every screen's keys fit on its last line" {
   expect text_after(each("", "\t", "b")).trim_end().ends_with("q quit")
 }
 
-fn pin_front_yoke() -> Text {
-  keys_for(Game.new(1).sweater.puzzle.pieces[0].knitted_as) + "\r"
-}
-
 test "resuming another sweater asks first if a pin couldn't be saved" {
   keep(2, [:collar, :back_body])
   Fs.free_bytes = 0
   var app = App.new(1)
-  _ = press(edit app, "{pin_front_yoke()}b")
+  _ = press(edit app, "{pin_front_yoke}b")
   before = copy app
   expect press(edit app, "\r").text().contains("Your pins won't be kept.")
   _ = press(edit app, each("n", escape))
@@ -102,7 +98,7 @@ test "nor if the pin can be saved by now" {
   keep(2, [])
   Fs.free_bytes = 0
   var app = App.new(1)
-  _ = press(edit app, "{pin_front_yoke()}b")
+  _ = press(edit app, "{pin_front_yoke}b")
   Fs.free_bytes = 1_000_000
   _ = press(edit app, "\r")
   expect app == App.open(2) and App.open(1).saved.pins == [:front_yoke]
@@ -110,7 +106,7 @@ test "nor if the pin can be saved by now" {
 
 test "resuming the open sweater brings in what another window has saved since" {
   var app = App.new(1)
-  _ = press(edit app, "{pin_front_yoke()}b")
+  _ = press(edit app, "{pin_front_yoke}b")
   keep(1, Part.all[1..each(2, 7)])
   _ = press(edit app, "\r")
   expect app == App.open(1)
@@ -120,14 +116,14 @@ test "resuming the open sweater keeps the pin and the folding that couldn't be s
   var app = App.new(1)
   keep(1, [:collar])
   Fs.free_bytes = 0
-  screen = press(edit app, "{pin_front_yoke()}b\r").text()
+  screen = press(edit app, "{pin_front_yoke}b\r").text()
   expect screen.contains("not saved  2 of 7 pinned") and screen.contains("Start    691 of")
   expect press(edit app, "q").text().contains("Your pins won't be kept.")
 }
 
 test "resuming the open sweater keeps its pin and folding if its damaged save can't be replaced" {
   var app = App.new(1)
-  _ = press(edit app, "{pin_front_yoke()}b")
+  _ = press(edit app, "{pin_front_yoke}b")
   Fs.write_file(machine.save_path(1), "moths")
   Fs.free_bytes = 0
   screen = press(edit app, "\r\r").text()
@@ -161,7 +157,7 @@ test "unraveling another sweater leaves the open one as it was" {
   keep(2, [])
   keep(3, [:collar])
   var app = App.new(1)
-  before = press(edit app, pin_front_yoke())
+  before = press(edit app, pin_front_yoke)
   after = press(edit app, "b{down}xy")
   expect listed(after) == ["seed 1 1 of 7 pinned", "seed 2 0 of 7 pinned"]
   expect ui.highlighted_text(after).starts_with("seed 2 ")
@@ -170,7 +166,7 @@ test "unraveling another sweater leaves the open one as it was" {
 
 test "unraveling the last sweater empties the basket, until another window saves it again" {
   var other = App.new(1)
-  _ = press(edit other, pin_front_yoke())
+  _ = press(edit other, pin_front_yoke)
   expect text_after("bxy").contains("Your basket is empty.")
   expect listed(press(edit other, "\t+b")) == ["seed 1 1 of 7 pinned"]
 }
@@ -184,7 +180,7 @@ test "a sweater whose save can't be removed keeps its steps" {
 
 test "a sweater whose save can't be removed keeps its pins" {
   var app = App.new(1)
-  _ = press(edit app, "{pin_front_yoke()}b")
+  _ = press(edit app, "{pin_front_yoke}b")
   _lock = io.lock("state/unraveled-sweater/")
   after = press(edit app, "xy")
   expect after.text().contains("Seed 1 couldn't be unraveled.")
@@ -194,7 +190,7 @@ test "a sweater whose save can't be removed keeps its pins" {
 // Returns a window that has resumed seed 1 with a pin, and opened the basket.
 fn in_basket_with_a_pin() -> App {
   var first = App.new(1)
-  _ = press(edit first, "{pin_front_yoke()}q")
+  _ = press(edit first, "{pin_front_yoke}q")
   var app = App.open(1)
   _ = press(edit app, "b")
   app

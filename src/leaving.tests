@@ -2,19 +2,13 @@
 import server/scenarios { read_file_bytes, wait, write_file }
 import ./fold { Setting, Shape }
 import ./helpers/machine { save_path }
-import ./helpers/player { down, escape }
+import ./helpers/player { down, escape, go_to }
 import ./helpers/windows {
-  Exit, Window, begin, go_to, on_a_machine, open, resumed_at, saved_progress, while_busy,
+  Exit, Window, begin, on_a_machine, open, resumed_at, saved_progress, while_busy, with_a_pin,
   write_save,
 }
 
 with scenarios
-
-fn with_a_pin() -> Window {
-  window = begin(1)
-  window.press(go_to(164, 31, 0, 0) + "\r")
-  window
-}
 
 fn check_pin_comes_back() {
   again = open("")

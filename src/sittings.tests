@@ -2,14 +2,10 @@
 import random
 import server/scenarios { becomes_true, read_file_bytes, remove_file, write_file }
 import ./helpers/machine { save_path }
-import ./helpers/player { down, escape, right, up }
-import ./helpers/windows { Exit, begin, go_to, on_a_machine, open }
+import ./helpers/player { down, escape, go_to, pin_front_body, pin_front_yoke, right, up }
+import ./helpers/windows { Exit, begin, on_a_machine, open, with_a_pin }
 
 with scenarios
-
-// These are seed 1's.
-const pin_front_yoke = go_to(164, 31, 0, 0) + "\r"
-const pin_front_body = go_to(3200, 31, 2, 0) + "\r"
 
 test "a sweater comes back as it was left" {
   on_a_machine(() => {
@@ -79,8 +75,7 @@ test "two windows' pins are both kept, with the later folding" {
 test "play goes on while nothing can be saved, and the next save makes up for it" {
   on_a_machine(() => {
     write_file("state", "an ordinary file")
-    window = begin(1)
-    window.press(pin_front_yoke)
+    window = with_a_pin()
     window.check_shows(["That's the front yoke!", "not saved  1 of 7 pinned"])
     window.press("q")
     window.check_shows(["Your pins won't be kept."])
@@ -143,9 +138,7 @@ test "a finished sweater is resumed only by its seed, and opens on its front" {
 test "a damaged save is passed over, and set aside when its seed is asked for" {
   on_a_machine(() => {
     pin_a_piece_of_seed_2()
-    first = begin(1)
-    first.press(pin_front_yoke)
-    first.quit()
+    with_a_pin().quit()
 
     whole = read_file_bytes(save_path(1)) else panic("it wasn't saved")
     var rng = random.new(1)

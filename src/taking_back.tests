@@ -1,8 +1,8 @@
 // Steps that are taken back with u, in the real main.
 import sim
 import server/scenarios
-import ./helpers/player { down, end, escape, home, page_down, right, up }
-import ./helpers/windows { Window, begin, go_to, on_a_machine, open }
+import ./helpers/player { down, end, escape, go_to, home, page_down, right, up }
+import ./helpers/windows { Window, begin, on_a_machine, open }
 
 with scenarios
 

@@ -3,7 +3,9 @@ import system { FakeDisk }
 import ./app { Dialog, Screen }
 import ./fold { Setting, Shape }
 import ./helpers/machine
-import ./helpers/player { down, end, home, keys_for, left, page_down, page_up, right, up }
+import ./helpers/player {
+  down, end, home, keys_for, left, page_down, page_up, pin_front_body, pin_front_yoke, right, up,
+}
 import ./helpers/screens { draw, press, respond, text_after }
 import ./winning
 
@@ -114,7 +116,7 @@ test "a body that's sharp above its ribbing is pinned once that's brought in" {
 
 test "nothing is nearly a piece that has been pinned" {
   var app = App.new(1)
-  _ = press(edit app, keys_to_pin(0) + "\t")
+  _ = press(edit app, pin_front_yoke + "\t")
   shape = Shape { width: 31 }
   expect refused_at(edit app, Setting { start: 195, shape }) == no_piece
   expect refused_at(edit app, Setting { start: 164, shape })
@@ -152,7 +154,7 @@ test "a piece can be pinned from either side" {
 }
 
 test "a piece counts only once" {
-  screen = text_after(keys_to_pin(0) + "\t" + keys_to_pin(0))
+  screen = text_after(pin_front_yoke + "\t" + pin_front_yoke)
   expect screen.contains("already pinned the front yoke") and screen.contains("1 of 7 pinned")
 }
 
@@ -169,7 +171,7 @@ test "u after a pin brings back its folding, and the piece stays pinned and save
 }
 
 test "a refused pin isn't a step" {
-  before = each("+", keys_to_pin(0) + "\tu")
+  before = each("+", pin_front_yoke + "\tu")
   expect text_after(before + "\ru") == text_after(before + "u")
 }
 
@@ -265,25 +267,25 @@ fn quits_after(keys: Str) -> Bool {
 
 test "q asks first if pins would be lost" {
   Fs.free_bytes = 0
-  expect quits_after("q") and quits_after(keys_to_pin(0) + "qy")
-  expect not quits_after(keys_to_pin(0) + each("q", "qny", "?q"))
+  expect quits_after("q") and quits_after(pin_front_yoke + "qy")
+  expect not quits_after(pin_front_yoke + each("q", "qny", "?q"))
 }
 
 test "declining to quit goes back to the game as it was" {
   Fs.free_bytes = 0
-  expect text_after(keys_to_pin(0) + "q").contains("Your pins won't be kept")
-  expect text_after(keys_to_pin(0) + "q" + each("n", "\x1b")) == text_after(keys_to_pin(0))
+  expect text_after(pin_front_yoke + "q").contains("Your pins won't be kept")
+  expect text_after(pin_front_yoke + "q" + each("n", "\x1b")) == text_after(pin_front_yoke)
 }
 
 test "u does nothing at q's question, which keeps the steps" {
   Fs.free_bytes = 0
-  expect text_after(keys_to_pin(0) + "\t+qunu") == text_after(keys_to_pin(0) + "\t")
+  expect text_after(pin_front_yoke + "\t+qunu") == text_after(pin_front_yoke + "\t")
 }
 
 fn keys_to_finish() -> Text { List.filled_by(7, piece => keys_to_pin(piece)).join("\t") }
 
 test "q doesn't ask once the pins are saved, or from the opening help" {
-  expect quits_after(each(keys_to_pin(0), keys_to_finish(), "?") + "q")
+  expect quits_after(each(pin_front_yoke, keys_to_finish(), "?") + "q")
 }
 
 test "q asks about a finished sweater that couldn't be saved" {
@@ -297,7 +299,7 @@ test "q doesn't ask if only the folding is lost, or if the pin can be saved by n
   var app = App.new(1)
   (room_at_pin, room_at_quit) = each((1_000_000, 0), (0, 1_000_000))
   Fs.free_bytes = room_at_pin
-  _ = press(edit app, keys_to_pin(0))
+  _ = press(edit app, pin_front_yoke)
   Fs.free_bytes = room_at_quit
   expect respond(edit app, "\t+q").has_quit
   expect App.open(1).game.progress().pins == [:front_yoke]
@@ -308,11 +310,11 @@ test "a sweater that's only looked at leaves no trace" {
 }
 
 test "a save that can't be read says so, and keeps its pins" {
-  _ = text_after(keys_to_pin(0))
+  _ = text_after(pin_front_yoke)
   Fs.denied = [machine.save_path(1)]
   var app = App.open(1)
   expect press(edit app, "\r").text().contains("That save couldn't be read.")
-  expect press(edit app, keys_to_pin(4)).text().contains("not saved")
+  expect press(edit app, pin_front_body).text().contains("not saved")
   Fs.denied = []
   _ = press(edit app, "q")
   expect App.open(1).game.progress().pins == [:front_yoke, :front_body]

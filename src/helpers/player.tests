@@ -1,5 +1,5 @@
 // A player who knows the answers.
-import ../fold { Setting }
+import ../fold { Setting, Shape }
 
 pub const escape = "\x1b"
 pub const up = "\x1b[A"
@@ -26,3 +26,11 @@ pub fn keys_for(setting: Setting) -> Text {
     "t".repeat(shape.taper),
   ].join("")
 }
+
+pub fn go_to(start: Size, width: fold.Width, ribbing: fold.Ribbing, taper: fold.Taper) -> Text {
+  keys_for(Setting { start, shape: Shape { width, ribbing, taper } })
+}
+
+// These are seed 1's.
+pub const pin_front_yoke = go_to(164, 31, 0, 0) + "\r"
+pub const pin_front_body = go_to(3200, 31, 2, 0) + "\r"

@@ -2,12 +2,12 @@
 import io
 import extra/tui { Frame }
 import server/scenarios { HostProcess, main_host, read_file_bytes, start_command, wait, write_file }
-import ../fold { Setting, Shape }
+import ../fold { Setting }
 import ../game { Progress }
 import ./machine
 import ../main
 import ../pattern { Part }
-import ./player { keys_for }
+import ./player { pin_front_yoke }
 import ../save { Save }
 import ./screens
 
@@ -34,11 +34,6 @@ pub fn saved_progress(seed: u32) -> Progress {
   (save.decode(seed, contents) else panic("the save is damaged")).progress
 }
 
-// The keys that lead to this setting.
-pub fn go_to(start: Size, width: fold.Width, ribbing: fold.Ribbing, taper: fold.Taper) -> Text {
-  keys_for(Setting { start, shape: Shape { width, ribbing, taper } })
-}
-
 pub data Window { process: HostProcess }
 
 pub fn open(arguments: Str) -> Window {
@@ -52,6 +47,13 @@ pub fn begin(seed: u32) -> Window {
   window = open("--seed {seed}")
   window.check_shows(["How to play", "seed {seed} ", "0 of 7 pinned"])
   window.press("\r")
+  window
+}
+
+// Begins seed 1, and pins its front yoke.
+pub fn with_a_pin() -> Window {
+  window = begin(1)
+  window.press(pin_front_yoke)
   window
 }
 
