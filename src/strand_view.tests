@@ -65,8 +65,8 @@ fn model_color(game: Game, row: ModelRow, x: Int) -> u8 {
   row.get(if game.is_turned { last - x } else { x })?.code else backdrop.code
 }
 
-// `start_line` is the line that says "first row".
-table Window           | size: (Int, Int) | zoom: Int | start_line: Int | rows: Int {
+// Where a screen of this size has the folding. `start_line` is the line that says "first row".
+table Layout           | size: (Int, Int) | zoom: Int | start_line: Int | rows: Int {
   smallest             | (80, 24)         | 1         | 19              | 30
   too_narrow_to_double | (118, 35)        | 1         | 30              | 52
   too_short_to_double  | (119, 34)        | 1         | 29              | 50
@@ -75,15 +75,15 @@ table Window           | size: (Int, Int) | zoom: Int | start_line: Int | rows: 
 }
 
 // Compares the stitches, the lamps and the meter on the screen with the model's.
-fn check_folding(app: App, window: Window) {
-  (game, zoom) = (app.game, window.zoom)
-  frame = screens.draw(app, window.size)
+fn check_folding(app: App, layout: Layout) {
+  (game, zoom) = (app.game, layout.zoom)
+  frame = screens.draw(app, layout.size)
   (dots, lines) = (screens.dots(frame), frame.text().lines().map(line => Text(line)))
-  expect lines[window.start_line].starts_with("╌╌ first row ▲ ╌")
+  expect lines[layout.start_line].starts_with("╌╌ first row ▲ ╌")
 
-  rows = model_rows(game.sweater.puzzle.strand, game.setting, window.rows)
+  rows = model_rows(game.sweater.puzzle.strand, game.setting, layout.rows)
   for index, row in rows {
-    top = 2 * window.start_line - (index + 1) * zoom
+    top = 2 * layout.start_line - (index + 1) * zoom
     percent = model_percent(rows[max(index - 1, 0)..=index])
     lamp = (percent.map(lamp_color) else backdrop).code
     expect List.filled_by(39, x => screens.square(dots, x * zoom, top, zoom))
@@ -114,14 +114,14 @@ test "the stitches, the lamps and the meter are the model's" (
   seed: u32,
   setting: Setting,
   is_turned: Bool,
-  window: Window,
+  layout: Layout,
 ) {
-  check_folding(folded_at(seed, setting, is_turned), window)
+  check_folding(folded_at(seed, setting, is_turned), layout)
 }
 
 test "the screen matches the model when a piece is in focus" {
   piece = Game.new(1).sweater.puzzle.pieces[each(0..7)]
-  check_folding(folded_at(1, piece.knitted_as, each(false, true)), each(Window.all))
+  check_folding(folded_at(1, piece.knitted_as, each(false, true)), each(Layout.all))
 }
 
 test "the screen matches the model where the strand runs out, or a row is too wide to fit" {
@@ -169,8 +169,8 @@ test "up to four plain rows under the first lead into it" {
   start = each(0, width - 1, width, 2 * width + 1, 3 * width, 4 * width, 1000)
   shape = Shape { width, ribbing: 2, taper: 1 }
   app = folded_at(1, Setting { start, shape }, each(false, true))
-  window = each(Window.smallest, Window.tripled)
-  (dots, zoom) = (screens.dots(screens.draw(app, window.size)), window.zoom)
+  layout = each(Layout.smallest, Layout.tripled)
+  (dots, zoom) = (screens.dots(screens.draw(app, layout.size)), layout.zoom)
 
   // Followed backward from the start, the strand begins at the left and turns at each edge.
   var unit = start
@@ -184,7 +184,7 @@ test "up to four plain rows under the first lead into it" {
       }
     }
 
-    top = 2 * (window.start_line + 1) + depth * zoom
+    top = 2 * (layout.start_line + 1) + depth * zoom
     expect List.filled_by(36, x => screens.square(dots, x * zoom, top, zoom))
       == List.filled_by(36, x => model_color(app.game, row, x))
   }

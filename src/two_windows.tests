@@ -1,5 +1,5 @@
-// Two windows act in any order on a disk that fills, empties and damages saves. After each step,
-// they and the basket have to agree with a plain model of the rules.
+// Two windows act in any order on a disk that fills, empties and damages saves. After each
+// action, they and the basket have to agree with a plain model of the rules.
 import system { FakeDisk }
 import ./app { App }
 import ./basket
@@ -13,7 +13,7 @@ with Env = machine.environment(), Fs, Disk, FileInfo, FileControl = FakeDisk.new
 type Seed = u32 where it < 2
 type PieceIndex = Int where 0 <= it < 7
 
-type Step =
+type Action =
   | pin(PieceIndex)
   | scroll(i8)
   | save
@@ -81,13 +81,13 @@ fn ModelBasket.resume(edit self, edit window: ModelWindow, seed: u32) {
   window = opened
 }
 
-fn take_step(edit real: App, edit window: ModelWindow, edit model: ModelBasket, step: Step) {
-  if step is :save | :resume(_) | :unravel(_) {
+fn act(edit real: App, edit window: ModelWindow, edit model: ModelBasket, action: Action) {
+  if action is :save | :resume(_) | :unravel(_) {
     real.open_basket()
     model.save(edit window)
   }
 
-  match step {
+  match action {
     :pin(index) => {
       winning.turn_dials(edit real.game, real.game.sweater.puzzle.pieces[index].knitted_as)
       real.pin()
@@ -125,14 +125,14 @@ fn take_step(edit real: App, edit window: ModelWindow, edit model: ModelBasket, 
   }
 }
 
-test "two windows and their basket follow the model" (steps: List<(Bool, Step)>) {
+test "two windows and their basket follow the model" (actions: List<(Bool, Action)>) {
   run_as_written()  // The model says exactly which saves fail. mishaps.tests has the other faults.
   var apps = [App.new(0), App.new(0)], model = ModelBasket {}
   var windows = [model.look_up(0), model.look_up(0)]
-  for (is_first, step) in steps {
+  for (is_first, action) in actions {
     which = if is_first { 0 } else { 1 }
     Fs.free_bytes = if model.is_full { 0 } else { 1_000_000 }
-    take_step(edit apps[which], edit windows[which], edit model, step)
+    act(edit apps[which], edit windows[which], edit model, action)
     expect apps[which].seed == windows[which].seed and seen(apps[which].game) == windows[which].now
     expect basket.list().map(kept => (kept.seed, seen(kept.game()))) == model.latest_first
   }
