@@ -1,20 +1,12 @@
 // Runs the real main on a terminal that stays open, but stops reading.
-import sockets { FakeSignals }
-import system { FakeDisk, FakeLog, FakeStdin, FakeStdout }
 import tasks
-import unix { FakeTerminal }
+import unix
 import ./helpers/machine
 import ./main
 import ./helpers/player { right }
 import ./save
 
-with Env = machine.environment(),
-  Fs, Disk, FileInfo, FileControl = FakeDisk.new(),
-  Log = FakeLog.new(),
-  Signals = FakeSignals.new(),
-  Stdin = FakeStdin { input: [], stays_open: true },
-  Stdout, Console = FakeStdout.new(),
-  Terminal = FakeTerminal.new()
+with main
 
 fn is_folding_saved() -> Bool {
   contents = Fs.files.get(machine.save_path(1)) else return false

@@ -1,7 +1,3 @@
-// These tests run the real main on a fake terminal. Time is simulated, so waiting takes no time.
-import sockets { FakeSignals }
-import system { FakeDisk, FakeLog, FakeStdin, FakeStdout }
-import unix { FakeTerminal }
 import extra/tui { Color }
 import ./dye { Dye }
 import ./fold { Setting, Shape }
@@ -12,13 +8,7 @@ import ./helpers/screens
 import ./game
 import ./pattern
 
-with Env = machine.environment(),
-  Fs, Disk, FileInfo, FileControl = FakeDisk.new(),
-  Log = FakeLog.new(),
-  Signals = FakeSignals.new(),
-  Stdin = FakeStdin { input: [], stays_open: true },
-  Stdout, Console = FakeStdout.new(),
-  Terminal = FakeTerminal.new()
+with main
 
 test "q quits, and the terminal is put back" {
   // If the q were lost, the program would rightly keep running.
