@@ -43,18 +43,6 @@ test "saves keep their order when the clock is set back" {
   })
 }
 
-test "SIGTERM in the middle of a slow save doesn't lose the pin" {
-  on_a_machine(() => {
-    window = resumed_at(Setting { start: 1659, shape: Shape { width: 26, ribbing: 4 } })
-    scenarios.set_disk_fault(:slow(200ms))
-    window.process.type_text("\r")
-    wait(100ms + 200ms * each(0..4))
-    window.process.signal(:term)
-    expect window.process.wait_for_exit(10s) == 143
-      and saved_progress(1).pins == [:front_yoke, :collar]
-  })
-}
-
 test "an unraveling outlasts a power cut" {
   on_a_machine(() => {
     window = resumed_at(Setting { start: 691, shape: Shape { width: 31 } })

@@ -3,7 +3,7 @@ import random
 import server/scenarios { becomes_true, read_file_bytes, remove_file, write_file }
 import ./helpers/machine { save_path }
 import ./helpers/player { down, escape, go_to, pin_front_body, pin_front_yoke, right, up }
-import ./helpers/windows { Exit, begin, on_a_machine, open, with_a_pin }
+import ./helpers/windows { begin, on_a_machine, open, with_a_pin }
 
 with scenarios
 
@@ -38,22 +38,6 @@ test "a pin outlasts a kill or a power cut as soon as it's announced, on a slow 
     again = open("--seed 1")
     again.check_shows(["1 of 7 pinned"])
     again.check_setting(3851, 31, 0, 0)
-  })
-}
-
-test "the folding is saved however the game is interrupted" {
-  on_a_machine(() => {
-    first = begin(2)
-    first.press(go_to(500, 20, 3, 2))
-    exit: Exit = each(:ctrl_c, :sigterm, :hangup, :closed_input)
-    first.leave_by(exit)
-    expect first.process.wait_for_exit(1s) == exit.code
-    begin(7).quit()
-    again = open("")
-    again.check_shows(["seed 2 "])
-    again.check_setting(500, 20, 3, 2)
-    again.press("b")
-    expect again.listed() == ["seed 2 0 of 7 pinned"]
   })
 }
 

@@ -1,5 +1,6 @@
 // A player who knows the answers.
 import ../fold { Setting, Shape }
+import ../game { Game }
 
 pub const escape = "\x1b"
 pub const up = "\x1b[A"
@@ -34,3 +35,7 @@ pub fn go_to(start: Size, width: fold.Width, ribbing: fold.Ribbing, taper: fold.
 // These are seed 1's.
 pub const pin_front_yoke = go_to(164, 31, 0, 0) + "\r"
 pub const pin_front_body = go_to(3200, 31, 2, 0) + "\r"
+
+pub fn keys_to_pin(piece: Size) -> Text {
+  keys_for(Game.new(1).sweater.puzzle.pieces[piece].knitted_as) + "\r"
+}

@@ -57,6 +57,13 @@ pub fn with_a_pin() -> Window {
   window
 }
 
+// Begins seed 1, and widens it to 26, which isn't saved yet.
+pub fn widened() -> Window {
+  window = begin(1)
+  window.press("++")
+  window
+}
+
 // Opens seed 1 with its front yoke pinned. Typing the way there would slow every simulated run.
 pub fn resumed_at(setting: Setting) -> Window {
   write_save(1, [:front_yoke], setting)

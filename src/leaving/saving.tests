@@ -1,14 +1,42 @@
-// What's kept, and what the player is told, when something goes wrong as they leave.
+// What's kept by each way of leaving, even if something goes wrong meanwhile.
 import server/scenarios { read_file_bytes, wait, write_file }
-import ./fold { Setting, Shape }
-import ./helpers/machine { save_path }
-import ./helpers/player { down, escape, go_to }
-import ./helpers/windows {
-  Exit, Window, begin, on_a_machine, open, resumed_at, saved_progress, while_busy, with_a_pin,
-  write_save,
+import ../fold { Setting, Shape }
+import ../helpers/machine { save_path }
+import ../helpers/player { down, go_to }
+import ../helpers/windows {
+  Exit, Window, begin, on_a_machine, open, resumed_at, saved_progress, while_busy, widened,
+  with_a_pin, write_save,
 }
 
 with scenarios
+
+test "the folding is saved however the game is interrupted" {
+  on_a_machine(() => {
+    first = begin(2)
+    first.press(go_to(500, 20, 3, 2))
+    exit: Exit = each(:ctrl_c, :sigterm, :hangup, :closed_input)
+    first.leave_by(exit)
+    expect first.process.wait_for_exit(1s) == exit.code
+    begin(7).quit()
+    again = open("")
+    again.check_shows(["seed 2 "])
+    again.check_setting(500, 20, 3, 2)
+    again.press("b")
+    expect again.listed() == ["seed 2 0 of 7 pinned"]
+  })
+}
+
+test "SIGTERM in the middle of a slow save doesn't lose the pin" {
+  on_a_machine(() => {
+    window = resumed_at(Setting { start: 1659, shape: Shape { width: 26, ribbing: 4 } })
+    scenarios.set_disk_fault(:slow(200ms))
+    window.process.type_text("\r")
+    wait(100ms + 200ms * each(0..4))
+    window.process.signal(:term)
+    expect window.process.wait_for_exit(10s) == 143
+      and saved_progress(1).pins == [:front_yoke, :collar]
+  })
+}
 
 fn check_pin_comes_back() {
   again = open("")
@@ -103,12 +131,6 @@ test "an unchanged sweater whose save is whole keeps its place in the basket" {
   })
 }
 
-fn widened() -> Window {
-  window = begin(1)
-  window.press("++")
-  window
-}
-
 test "the folding is saved if the terminal closes, or SIGTERM comes, while q waits to save" {
   on_a_machine(() => {
     window = widened()
@@ -166,124 +188,5 @@ test "no mix of ways to leave, at any moment, loses a pin or the folding" (
     progress = saved_progress(1)
     expect progress.pins == [:front_yoke]
     expect progress.setting == Setting { start: 691, shape: Shape { width: 32 } }
-  })
-}
-
-const not_saved = "sweater: seed 1 couldn't be saved"
-
-fn while_saves_fail(scene: fn()) {
-  if each(true, false) {
-    while_busy(scene)
-  } else {
-    scenarios.set_disk_fault(:full, optional: true)
-    scene()
-  }
-}
-
-test "q and Ctrl-C say so if the folding couldn't be saved" {
-  on_a_machine(() => {
-    window = begin(1)
-    window.press(go_to(2160, 16, 4, 2))
-    exit: Exit = each(:q, :ctrl_c)
-    while_saves_fail(() => {
-      window.leave_by(exit)
-      expect window.last_words(exit.code) == [not_saved]
-    })
-  })
-}
-
-test "they say so even if a signal follows, but a signal alone doesn't" {
-  on_a_machine(() => {
-    window = widened()
-    first: Exit = each(:q, :ctrl_c, :sigterm)
-    while_busy(() => {
-      window.leave_by(first)
-      wait(500ms)
-      window.leave_by(:sigterm)
-      expect window.last_words(143) == if first is :sigterm { [] } else { [not_saved] }
-    })
-  })
-}
-
-test "y at q's question says so too" {
-  on_a_machine(() => while_saves_fail(() => {
-    window = with_a_pin()
-    window.press("q")
-    wait(4s)
-    window.check_shows(["not saved", "Leave the sweater unfinished?"])
-    window.press("y")
-    expect window.last_words(0) == [not_saved]
-  }))
-}
-
-test "q says nothing of a sweater that I've only looked at, even if another couldn't be saved" {
-  on_a_machine(() => {
-    write_save(2, [], Setting { start: 0, shape: Shape { width: 20 } })
-    window = begin(1)
-    while_saves_fail(() => {
-      window.press(each("", "+b\r"))
-      wait(4s)
-      window.leave_by(:q)
-      expect window.last_words(0) == []
-    })
-  })
-}
-
-type Event = widen | take_back | pin | visit_basket | damage_save | set_disk(is_full: Bool)
-type Events = List<Event> where it.size <= 6
-
-fn happen(window: Window, event: Event) {
-  match event {
-    :widen => window.press("+")
-    :take_back => window.press("u")
-    :pin => {
-      window.press("\r")
-      window.press(escape)
-    }
-    :visit_basket => window.press("bb")
-    :damage_save => write_file(save_path(1), "moths")
-    :set_disk(is_full) => set_disk(is_full)
-  }
-}
-
-fn set_disk(is_full: Bool) {
-  scenarios.set_disk_fault(if is_full { :full } else { :ok }, optional: true)
-}
-
-// What the screen says of the pins, and of the folding.
-fn progress_shown(window: Window) -> (Text, List<Text>) {
-  lines = window.text().lines().map(line => "{line}")
-  dials = lines.filter(line => line.contains("Start    ") or line.contains("Width    "))
-  ("{lines[0].last_bytes(13)}", dials.map(line => "{line.char_list()[40..]}"))
-}
-
-test "whatever has gone wrong, quitting by a key tells me just when something is lost" (
-  events: Events,
-  is_by_q: Bool,
-  is_full_at_key: Bool,
-  is_full_at_answer: Bool,
-) {
-  set_time_limit(120s)
-  on_a_machine(() => {
-    // This shows the collar, ready to pin.
-    window = resumed_at(Setting { start: 1659, shape: Shape { width: 26, ribbing: 4 } })
-    for event in events { happen(window, event) }
-    left = progress_shown(window)
-
-    exit: Exit = if is_by_q { :q } else { :ctrl_c }
-    set_disk(is_full_at_key)
-    window.leave_by(exit)
-    was_asked = window.process.wait_for_exit(1s) is none
-    if was_asked {
-      set_disk(is_full_at_answer)
-      window.press("y")
-    }
-
-    words = window.last_words(exit.code)
-    set_disk(false)
-    found = progress_shown(open("--seed 1"))
-    expect words == if found == left { [] } else { [not_saved] }
-    if is_by_q and not was_asked { expect found.0 == left.0 }
-    if not is_full_at_key or (was_asked and not is_full_at_answer) { expect found == left }
   })
 }

@@ -1,19 +1,42 @@
-// Runs the real main on a terminal that stays open, but stops reading.
+// Leaving puts the terminal back, and saves even if that has hung.
 import tasks
 import unix
-import ./helpers/machine
-import ./main
-import ./helpers/player { right }
-import ./save
+import ../helpers/machine
+import ../main
+import ../helpers/player { right }
+import ../save
 
 with main
+
+test "q quits, and the terminal is put back" {
+  // If the q were lost, the program would rightly keep running.
+  run_as_written()
+  Stdin.after(1s, "\r")
+  Stdin.after(2s, "q")
+  expect main.main() == 0 and Terminal.mode is :normal
+  expect Stdout.out.contains("Unraveled") and Stdout.out.contains("How to play")
+}
+
+test "Ctrl-C isn't a success" {
+  run_as_written()
+  Stdin.after(1s, "\x03")
+  expect main.main() == 130
+}
+
+test "the terminal is put back after SIGTERM" {
+  run_as_written()  // If the signal were lost, the program would rightly keep running.
+  Signals.after(1s, :term)
+  _ = main.main()
+  expect Terminal.mode is :normal and Signals.exit_signal == :term
+}
 
 fn is_folding_saved() -> Bool {
   contents = Fs.files.get(machine.save_path(1)) else return false
   save.decode(1, contents)?.progress.setting.shape.width == 26
 }
 
-// `has_room` says whether the terminal's buffer still takes the first byte of a write.
+// It stays open, but stops reading. `has_room` says whether its buffer still takes the first byte
+// of a write.
 type HungTerminal { since: Moment, has_room: Bool }
 
 HungTerminal is Stdout {
