@@ -126,7 +126,7 @@ fn act(edit real: App, edit window: ModelWindow, edit model: ModelBasket, action
 }
 
 test "two windows and their basket follow the model" (actions: List<(Bool, Action)>) {
-  run_as_written()  // The model says exactly which saves fail. mishaps.tests has the other faults.
+  run_as_written()  // The model says exactly which saves fail. durability.tests has other faults.
   var apps = [App.new(0), App.new(0)], model = ModelBasket {}
   var windows = [model.look_up(0), model.look_up(0)]
   for (is_first, action) in actions {

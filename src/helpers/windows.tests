@@ -7,7 +7,7 @@ import ../game { Progress }
 import ./machine
 import ../main
 import ../pattern { Part }
-import ./player { pin_front_yoke }
+import ./player { down, escape, go_to, pin_front_yoke, right }
 import ../save { Save }
 import ./screens
 
@@ -32,6 +32,13 @@ pub fn write_save(seed: u32, pins: [Part], setting: Setting) {
 pub fn saved_progress(seed: u32) -> Progress {
   contents = read_file_bytes(machine.save_path(seed)) else panic("the save has gone")
   (save.decode(seed, contents) else panic("the save is damaged")).progress
+}
+
+// Damages seed 1's save, and returns what's left of it.
+pub fn cut_save_short() -> List<u8> {
+  whole = read_file_bytes(machine.save_path(1)) else panic("it wasn't saved")
+  write_file(machine.save_path(1), whole[..20])
+  copy whole[..20]
 }
 
 pub data Window { process: HostProcess }
@@ -68,6 +75,43 @@ pub fn widened() -> Window {
 pub fn resumed_at(setting: Setting) -> Window {
   write_save(1, [:front_yoke], setting)
   open("--seed 1")
+}
+
+pub fn pin_a_piece_of_seed_2() {
+  window = begin(2)
+  window.press(go_to(133, 28, 0, 0) + "\r")
+  window.quit()
+}
+
+pub fn finish_seed_1() {
+  window = begin(1)
+  for keys in [
+    go_to(164, 31, 0, 0),
+    go_to(991, 28, 0, 0),
+    go_to(1659, 26, 4, 0),
+    go_to(2160, 16, 4, 2),
+    go_to(3200, 31, 2, 0),
+    go_to(4134, 28, 3, 0),
+    go_to(5048, 20, 3, 3),
+  ] {
+    window.press("{keys}\r\t")
+  }
+
+  window.quit()
+}
+
+// Returns a window that has gone from seed 2 to the finished seed 1.
+pub fn switch_sweaters() -> Window {
+  pin_a_piece_of_seed_2()
+  finish_seed_1()
+  window = open("")
+  window.press("b")
+  expect window.listed() == ["seed 1 finished", "seed 2 1 of 7 pinned"]
+  window.press(escape)
+  window.press("{right}b")
+  expect window.listed() == ["seed 2 1 of 7 pinned", "seed 1 finished"]
+  window.press("{down}\r")
+  window
 }
 
 pub fn Window.press(self, keys: Str) {

@@ -1,11 +1,11 @@
 // What's kept by each way of leaving, even if something goes wrong meanwhile.
-import server/scenarios { read_file_bytes, wait, write_file }
+import server/scenarios { read_file_bytes, wait }
 import ../fold { Setting, Shape }
 import ../helpers/machine { save_path }
 import ../helpers/player { down, go_to }
 import ../helpers/windows {
-  Exit, Window, begin, on_a_machine, open, resumed_at, saved_progress, while_busy, widened,
-  with_a_pin, write_save,
+  Exit, Window, begin, cut_save_short, on_a_machine, open, resumed_at, saved_progress, while_busy,
+  widened, with_a_pin, write_save,
 }
 
 with scenarios
@@ -44,13 +44,6 @@ fn check_pin_comes_back() {
   again.check_setting(691, 31, 0, 0)
 }
 
-// Returns what's left of it.
-fn cut_save_short() -> List<u8> {
-  whole = read_file_bytes(save_path(1)) else panic("it wasn't saved")
-  write_file(save_path(1), whole[..20])
-  copy whole[..20]
-}
-
 test "a save that's damaged during play is written again on leaving" {
   on_a_machine(() => {
     window = with_a_pin()
@@ -60,16 +53,6 @@ test "a save that's damaged during play is written again on leaving" {
     expect window.last_words(exit.code) == []
     check_pin_comes_back()
     expect read_file_bytes("{machine.folder}/seed-1.damaged-1") == damaged
-  })
-}
-
-test "the basket writes it again too, whether this window saved it or resumed it" {
-  on_a_machine(() => {
-    first = with_a_pin()
-    window = if each(true, false) { first } else { open("") }
-    _ = cut_save_short()
-    window.press("b")
-    expect window.listed() == ["seed 1 1 of 7 pinned"]
   })
 }
 
