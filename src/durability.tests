@@ -1,7 +1,8 @@
 // Saves last, whatever fails and whatever other windows do meanwhile.
-import server/scenarios { becomes_true, power_loss, remove_file, wait, write_file }
+import server/scenarios { becomes_true, power_loss, read_file, remove_file, wait, write_file }
 import ./fold { Setting, Shape }
-import ./helpers/player { pin_front_body, pin_front_yoke, right }
+import ./helpers/machine { save_path }
+import ./helpers/player { pin_front_body, pin_front_yoke, right, up }
 import ./helpers/windows {
   Window, begin, cut_save_short, on_a_machine, open, resumed_at, saved_progress, with_a_pin,
 }
@@ -101,5 +102,19 @@ test "the basket writes it again too, whether this window saved it or resumed it
     _ = cut_save_short()
     window.press("b")
     expect window.listed() == ["seed 1 1 of 7 pinned"]
+  })
+}
+
+test "a first pin is saved as exactly this text" {
+  on_a_machine(() => {
+    window = begin(1)
+    window.press("+".repeat(7) + up.repeat(5) + right.repeat(9))
+    window.check_setting(164, 31, 0, 0)
+    window.check_shows(["Hint     63%"])
+    window.press("\r")
+    window.check_shows(["That's the front yoke!"])
+    expect read_file(save_path(1))
+      == `{"seed":1,"serial":1,"progress":{"pins":["front_yoke"],`
+        + `"setting":{"start":691,"shape":{"width":31,"ribbing":0,"taper":0}},"is_turned":true}}`
   })
 }

@@ -15,6 +15,12 @@ test "it says so if there's no color, since every stitch would look the same" {
   expect main() == 1 and Log.lines.any(line => line.contains("shows color"))
 }
 
+test "a terminal that's dumb, or that has no TERM, is refused too" {
+  term: Str? = each("dumb", "", none)
+  if term is some(name) { Env.vars["TERM"] = name } else { _ = Env.vars.swap_remove("TERM") }
+  expect main() == 1 and Log.lines == ["sweater: the puzzle needs a terminal that shows color"]
+}
+
 test "a seed has to be in range" {
   Env.arguments = ["--seed", each("-1", "4294967296", "wool")]
   expect main() == 2

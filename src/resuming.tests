@@ -1,10 +1,13 @@
 // Which sweater opens, at the start or from the basket, and how it comes back.
+import file_details
+import io
 import random
-import server/scenarios { read_file_bytes, write_file }
+import server/scenarios { main_host, read_file_bytes, write_file }
 import ./helpers/machine { save_path }
 import ./helpers/player { go_to, pin_front_yoke, up }
 import ./helpers/windows {
-  begin, finish_seed_1, on_a_machine, open, pin_a_piece_of_seed_2, switch_sweaters, with_a_pin,
+  begin, finish_seed_1, names_in_folder, on_a_machine, open, pin_a_piece_of_seed_2, switch_sweaters,
+  with_a_pin,
 }
 
 with scenarios
@@ -79,5 +82,23 @@ test "Enter in the basket resumes the selected sweater" {
     window.check_shows(["seed 1 ", "The front", "7 of 7 pinned", "Welcome back."])
     expect window.frame().runs() == open("--seed 1").frame().runs()
     open("--seed 2").check_setting(610, 28, 0, 0)
+  })
+}
+
+test "a symbolic link in a save's place is set aside, and what it points to is left alone" {
+  on_a_machine(() => {
+    with_a_pin().quit()
+    whole = read_file_bytes(save_path(1)) else panic("it wasn't saved")
+    main_host().run_function(() => {
+      io.rename("state/unraveled-sweater/seed-1.json", "moved.json")
+      file_details.make_symlink("../../moved.json", "state/unraveled-sweater/seed-1.json")
+    })
+
+    begin(1).check_shows(["That save was damaged, and has been set aside."])
+    expect names_in_folder() == ["seed-1.damaged-1"] and read_file_bytes("moved.json") == whole
+    main_host().run_function(() => {
+      target = file_details.link_target("state/unraveled-sweater/seed-1.damaged-1")
+      expect target == "../../moved.json".bytes
+    })
   })
 }

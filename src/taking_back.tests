@@ -139,3 +139,17 @@ test "resuming a sweater forgets the steps, as does unraveling the open one" {
     check_no_step_is_left(window)
   })
 }
+
+test "a window that's too small for a while keeps the folding and the steps" {
+  on_a_machine(() => {
+    window = begin(1)
+    window.press(go_to(164, 31, 0, 0))
+    before = window.frame().runs()
+    window.resize(79, 24)
+    window.check_shows(["The window is too small. It needs 80 columns and 24 rows."])
+    window.resize(80, 24)
+    expect window.frame().runs() == before
+    window.press("u")
+    window.check_setting(163, 31, 0, 0)
+  })
+}

@@ -36,6 +36,11 @@ test "in 16 colors, ribbing still has three stripes" {
   expect Set.of([17, 18, 19].map(x => dots.at(x, 37))).size == 3
 }
 
+test "a terminal whose name says that it has no color still gets 16" {
+  run_as_written()
+  expect dots_on(each("vt100", "xterm-mono"), "") == dots_on("xterm", "")
+}
+
 table Lamps | term: Str        | green: u8 | brightest: u8 | gray: u8 {
   full      | "xterm-256color" | 46        | 226           | 238
   basic     | "xterm"          | 10        | 15            | 8

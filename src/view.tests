@@ -4,8 +4,8 @@ import ./app { Dialog, Screen }
 import ./fold { Setting, Shape }
 import ./helpers/machine
 import ./helpers/player {
-  down, end, home, keys_for, keys_to_pin, left, page_down, page_up, pin_front_body, pin_front_yoke,
-  right, up,
+  down, end, go_to, home, keys_for, keys_to_pin, left, page_down, page_up, pin_front_body,
+  pin_front_yoke, right, up,
 }
 import ./helpers/screens { draw, press, text_after }
 import ./winning
@@ -122,6 +122,23 @@ test "nothing is nearly a piece that has been pinned" {
 
 test "each piece can be reached and pinned with the keys" {
   expect text_after(keys_to_pin(each(0..7))).contains("1 of 7 pinned")
+}
+
+test "seed 7's pieces are where players have always found them" {
+  var app = App.new(7)
+  expect app.game.length() == 6235
+  for (title, keys) in [
+    ("front yoke", go_to(184, 31, 0, 0)),
+    ("left sleeve", go_to(1176, 22, 2, 4)),
+    ("back body", go_to(2180, 30, 2, 0)),
+    ("collar", go_to(3225, 26, 4, 0)),
+    ("front body", go_to(3803, 31, 4, 0)),
+    ("back yoke", go_to(4820, 30, 0, 0)),
+    ("right sleeve", go_to(5491, 16, 4, 2)),
+  ] {
+    expect press(edit app, "{keys}\r").text().contains("That's the {title}!")
+    _ = press(edit app, "\t")
+  }
 }
 
 test "a pin shows its side of the sweater, which can be turned over" {

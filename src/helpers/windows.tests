@@ -24,6 +24,12 @@ pub fn while_busy(scene: fn()) {
   })
 }
 
+pub fn names_in_folder() -> List<Text> {
+  var names = List<Text>()
+  main_host().run_function(() => { names = io.list_names("state/unraveled-sweater") })
+  names
+}
+
 pub fn write_save(seed: u32, pins: [Part], setting: Setting) {
   progress = Progress { pins, setting, is_turned: false }
   write_file(machine.save_path(seed), Save { seed, serial: 1, progress }.encode())
@@ -116,6 +122,11 @@ pub fn switch_sweaters() -> Window {
 
 pub fn Window.press(self, keys: Str) {
   @process.type_text(keys)
+  wait(1s)
+}
+
+pub fn Window.resize(self, columns: Int, rows: Int) {
+  @process.resize(columns, rows)
   wait(1s)
 }
 

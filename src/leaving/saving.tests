@@ -2,10 +2,10 @@
 import server/scenarios { read_file_bytes, wait }
 import ../fold { Setting, Shape }
 import ../helpers/machine { save_path }
-import ../helpers/player { down, go_to }
+import ../helpers/player { down, go_to, right }
 import ../helpers/windows {
-  Exit, Window, begin, cut_save_short, on_a_machine, open, resumed_at, saved_progress, while_busy,
-  widened, with_a_pin, write_save,
+  Exit, Window, begin, cut_save_short, names_in_folder, on_a_machine, open, resumed_at,
+  saved_progress, while_busy, widened, with_a_pin, write_save,
 }
 
 with scenarios
@@ -100,6 +100,26 @@ test "an unchanged sweater isn't written once another window has unraveled it" {
     other.quit()
     window.leave_by(:q)
     expect window.last_words(0) == [] and read_file_bytes(save_path(1)) is none
+  })
+}
+
+test "a damaged save that another window has set aside counts as removed" {
+  on_a_machine(() => {
+    window = with_a_pin()
+    window.press("\t")
+    _ = cut_save_short()
+    begin(1).quit()
+    has_moved = each(false, true)
+    if has_moved { window.press(right) }
+    window.leave_by(:q)
+    expect window.last_words(0) == []
+    if has_moved {
+      again = open("")
+      again.check_shows(["seed 1 ", "1 of 7 pinned"])
+      again.check_setting(692, 31, 0, 0)
+    } else {
+      expect names_in_folder() == ["seed-1.damaged-1"]
+    }
   })
 }
 
