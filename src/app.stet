@@ -153,8 +153,8 @@ pub fn App.resume(edit self, seed: u32) {
 // Brings in what another window has saved, and loses nothing that this one couldn't save.
 fn App.reopen(edit self) {
   opened = App.open(@seed)
-  folding = if @needs_saving() { @game.progress() } else { opened.saved }
-  @game.restore(Progress { ..folding, pins: opened.saved.pins })
+  folding = if @needs_saving() { @game.folding } else { opened.game.folding }
+  @game.restore(Progress { pins: opened.saved.pins, folding })
   @take_up(App { ..opened, game: @game, screen: first_screen(@game) })
 }
 
@@ -184,30 +184,30 @@ pub fn App.apply(edit self, move: game.Move) {
   claim is_recorded(old self, self)
 
   @notice.clear()
-  before = @game.folding()
+  before = @game.folding
   @game.apply(move)
   @record_step(before)
 }
 
 // A key that changed the setting is one more step. Any other keeps the steps and the facing.
 spec fn is_recorded(before: App, after: App) -> Bool {
-  if after.game.setting == before.game.setting {
-    return after.last_step == before.last_step and after.game.is_turned == before.game.is_turned
+  if after.game.folding.setting == before.game.folding.setting {
+    return after.last_step == before.last_step and after.game.folding == before.game.folding
   }
 
   after.last_step is some(step)
-    and step.before == before.game.folding()
+    and step.before == before.game.folding
     and step.previous == before.last_step
 }
 
 fn App.record_step(edit self, before: Folding) {
-  if @game.setting == before.setting { return }
+  if @game.folding.setting == before.setting { return }
   @last_step = Frozen.of(Step { before, previous: @last_step })
 }
 
 pub fn App.take_back(edit self) {
   claim if old @last_step is some(latest) {
-    @game.folding() == latest.before
+    @game.folding == latest.before
       and self == App { ..old self, game: @game, last_step: latest.previous, notice: "" }
   } else {
     self == App { ..old self, notice: "Nothing to take back." }
@@ -246,13 +246,14 @@ pub fn App.pin(edit self) {
 
   // A pin, and the news that it has been made already, come before a near miss.
   spec puzzle = (old @game).sweater.puzzle
-  claim if puzzle.pieces.any(piece => shows(puzzle.strand, (old @game).setting, piece.picture)) {
+  spec setting = (old @game).folding.setting
+  claim if puzzle.pieces.any(piece => shows(puzzle.strand, setting, piece.picture)) {
     not @notice.starts_with("Nearly!")
   } else {
     explains(@notice, old @game) and @game == old @game
   }
 
-  before = @game.folding()
+  before = @game.folding
   match @game.pin() {
     :pinned(index) => {
       @record_step(before)
@@ -266,7 +267,7 @@ pub fn App.pin(edit self) {
 
 // The notice tells of the best near miss, or says that there's none.
 spec fn explains(notice: Str, current: Game) -> Bool {
-  (puzzle, setting) = (current.sweater.puzzle, current.setting)
+  (puzzle, setting) = (current.sweater.puzzle, current.folding.setting)
   if every miss: NearMiss { not fits(puzzle, setting, miss) } { return notice == no_piece }
   any miss: NearMiss {
     fits_best(puzzle, setting, miss) and notice == nearly(miss, cuts_off_ribbing(puzzle, miss))
@@ -278,7 +279,7 @@ fn refusal(current: Game) -> Text {
   claim explains(result, current)
 
   puzzle = current.sweater.puzzle
-  miss = near_miss.find(puzzle, current.setting) else return no_piece
+  miss = near_miss.find(puzzle, current.folding.setting) else return no_piece
 
   // Ribbing is at the bottom, so a piece that has any loses some with its lowest row.
   nearly(miss, miss.direction is :lower and puzzle.pieces[miss.piece].knitted_as.shape.ribbing > 0)

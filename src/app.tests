@@ -13,7 +13,7 @@ test "a key copies none of a million steps, and they can all be forgotten at onc
     draft.apply(:slide(1))
     draft.take_back()
     draft.take_back()
-    draft.game.setting.start
+    draft.game.folding.setting.start
   })
 
   expect start == 5808

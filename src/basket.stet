@@ -134,7 +134,7 @@ pub fn keep(seed: u32, progress: Progress) {
 
 // What's written has this window's folding, and just the pins that it or the save had.
 spec fn replaces(written: Progress, found: Found, own: Progress) -> Bool {
-  written.setting == own.setting and written.is_turned == own.is_turned and every part: Part {
+  written.folding == own.folding and every part: Part {
     written.pins.has(part)
       == (own.pins.has(part) or (found is :saved(earlier) and earlier.progress.pins.has(part)))
   }

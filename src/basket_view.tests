@@ -215,7 +215,7 @@ test "a sweater whose removal is refused comes back with its pin" {
   expect listed(after) == ["seed 1 1 of 7 pinned"]
   _ = press(edit app, "q")
   progress = App.open(1).game.progress()
-  expect progress.pins == [:front_yoke] and progress.setting.start == 691
+  expect progress.pins == [:front_yoke] and progress.folding.setting.start == 691
 }
 
 const most_calls_to_unravel = 30

@@ -6,54 +6,64 @@ import ./pattern { Part }
 import ./puzzle { Piece, PinResult, keeps_progress, shows_none_taller }
 import ./sweater { Sweater }
 
-const first_width = 24
-
-pub type Game {
-  pub readonly sweater: Sweater,
-  pub readonly setting: Setting = Setting { start: 0, shape: Shape { width: first_width } },
-  // Starting one row later mirrors a folding. The screen mirrors it back while this is set, so that
-  // the picture holds still as it scrolls.
-  pub readonly is_turned: Bool = false,
+// How the strand is folded, and which way that faces.
+pub data Folding {
+  setting: Setting,
+  // Starting one row later mirrors the rows. The screen mirrors them back while this is set, so
+  // that the picture holds still as it scrolls.
+  is_turned: Bool,
 }
-  claim @setting.start <= @sweater.puzzle.strand.size
+
+const first_folding = Folding {
+  setting: Setting { start: 0, shape: Shape { width: 24 } },
+  is_turned: false,
+}
+
+pub type Game { pub readonly sweater: Sweater, pub readonly folding: Folding = first_folding }
+  claim @folding.setting.start <= @sweater.puzzle.strand.size
   claim every method { keeps_progress((old @sweater).puzzle, @sweater.puzzle) }
 
 pub fn Game.new(seed: u32) -> Game { Game { sweater: sweater.unraveled(seed) } }
 
 // All that the player has done to a sweater. The rest comes from its seed.
-pub data Progress { pins: List<Part>, setting: Setting, is_turned: Bool }
+pub data Progress { pins: List<Part>, folding: Folding }
+
+// A save has the folding's fields beside the pins. format.Flat would write the same text, but that
+// can't be proved to read back.
+pub data SavedProgress { pins: List<Part>, setting: Setting, is_turned: Bool }
+
+pub Progress is StandIn {
+  fn stand_in(self) -> SavedProgress {
+    SavedProgress { pins: @pins, setting: @folding.setting, is_turned: @folding.is_turned }
+  }
+
+  fn from_stand_in(take saved: SavedProgress) -> Progress? {
+    SavedProgress { pins, setting, is_turned } = take saved
+    Progress { pins, folding: Folding { setting, is_turned } }
+  }
+}
 
 pub fn Progress.is_finished(self) -> Bool { Part.all.all(part => @pins.has(part)) }
 
 pub fn Game.progress(self) -> Progress {
   claim every part: Part { result.pins.has(part) == @sweater.puzzle.has_pinned(part) }
-  claim result.setting == @setting and result.is_turned == @is_turned
+  claim result.folding == @folding
 
-  pins = Part.all.filter(part => @sweater.puzzle.has_pinned(part))
-  Progress { pins, setting: @setting, is_turned: @is_turned }
+  Progress { pins: Part.all.filter(part => @sweater.puzzle.has_pinned(part)), folding: @folding }
 }
 
 // Takes up that folding, and adds those pins to any that have been made here.
 pub fn Game.restore(edit self, progress: Progress) {
-  require progress.setting.start <= @length()
+  claim @folding == progress.folding
 
-  claim @setting == progress.setting and @is_turned == progress.is_turned
-
+  @refold(progress.folding)
   @sweater.puzzle.restore_pins(progress.pins)
-  @setting = progress.setting
-  @is_turned = progress.is_turned
 }
-
-// How the strand is folded, and which way that faces.
-pub data Folding { setting: Setting, is_turned: Bool }
-
-pub fn Game.folding(self) -> Folding { Folding { setting: @setting, is_turned: @is_turned } }
 
 pub fn Game.refold(edit self, folding: Folding) {
   require folding.setting.start <= @length()
 
-  @setting = folding.setting
-  @is_turned = folding.is_turned
+  @folding = folding
 }
 
 pub type Move =
@@ -73,21 +83,23 @@ pub fn Game.apply(edit self, move: Move) {
   claim never panics
 
   // A move along the strand keeps the shape, and a change of shape keeps the place.
+  spec before = old @folding.setting
   claim match move {
-    :slide(_) | :scroll(_) | :to_first | :to_last => @setting.shape == old @setting.shape
-    :widen(_) | :rib(_) | :taper(_) | :straighten => @setting.start == old @setting.start
+    :slide(_) | :scroll(_) | :to_first | :to_last => @folding.setting.shape == before.shape
+    :widen(_) | :rib(_) | :taper(_) | :straighten => @folding.setting.start == before.start
   }
 
-  Shape { width, ribbing, taper } = @setting.shape
+  Setting { start, shape } = @folding.setting
+  Shape { width, ribbing, taper } = shape
   match move {
-    :slide(units) => @setting.start = (@setting.start + units).clamp(0, @length())
+    :slide(units) => @folding.setting.start = (start + units).clamp(0, @length())
     :scroll(rows) => @scroll(rows)
-    :to_first => @setting.start = 0
-    :to_last => @setting.start = max(@length() - width, 0)
-    :widen(step) => @setting.shape.width = (width + step).clamp(min_width, max_width)
-    :rib(step) => @setting.shape.ribbing = (ribbing + step).clamp(0, max_ribbing)
-    :taper(step) => @setting.shape.taper = (taper + step).clamp(0, max_taper)
-    :straighten => @setting.shape = Shape { width }
+    :to_first => @folding.setting.start = 0
+    :to_last => @folding.setting.start = max(@length() - width, 0)
+    :widen(step) => @folding.setting.shape.width = (width + step).clamp(min_width, max_width)
+    :rib(step) => @folding.setting.shape.ribbing = (ribbing + step).clamp(0, max_ribbing)
+    :taper(step) => @folding.setting.shape.taper = (taper + step).clamp(0, max_taper)
+    :straighten => @folding.setting.shape = Shape { width }
   }
 }
 
@@ -95,42 +107,40 @@ pub fn Game.length(self) -> Size { @sweater.puzzle.strand.size }
 
 // Moves by whole rows even at the strand's ends, so that a picture in focus stays in focus.
 fn Game.scroll(edit self, rows: Int) {
-  shape = @setting.shape
+  Setting { start, shape } = @folding.setting
   row_units = shape.units_in(0)
-  units =
-    row_units * rows.clamp(-(@setting.start / row_units), (@length() - @setting.start) / row_units)
-  @setting.start += units
-  if units / shape.width % 2 != 0 { @is_turned = not @is_turned }
+  units = row_units * rows.clamp(-(start / row_units), (@length() - start) / row_units)
+  @folding.setting.start += units
+  if units / shape.width % 2 != 0 { @folding.is_turned = not @folding.is_turned }
 }
 
 // After a pin, the folding moves on past that piece, ready to look for the next.
 pub fn Game.pin(edit self) -> PinResult {
   spec before = (old @sweater).puzzle
+  spec setting = old @folding.setting
   claim (result is :pinned(_)) == any piece in before.pieces {
-    not piece.is_pinned and shows(before.strand, old @setting, piece.picture)
+    not piece.is_pinned and shows(before.strand, setting, piece.picture)
   }
 
   claim (result is :no_match)
-    == every piece in before.pieces { not shows(before.strand, old @setting, piece.picture) }
+    == every piece in before.pieces { not shows(before.strand, setting, piece.picture) }
 
   // The piece that it names is one that the folding shows.
   claim if result is :pinned(found) | :already_pinned(found) {
     found < before.pieces.size
-      and shows(before.strand, old @setting, before.pieces[found].picture)
+      and shows(before.strand, setting, before.pieces[found].picture)
       and before.pieces[found].is_pinned == (result is :already_pinned(_))
   }
 
-  claim if result is :pinned(found) {
-    shows_none_taller(before, old @setting, before.pieces[found])
-  }
+  claim if result is :pinned(found) { shows_none_taller(before, setting, before.pieces[found]) }
 
   claim if result is :pinned(found) {
-    @setting.start == before.pieces[found].end
-      and @setting.shape == Shape { width: old @setting.shape.width }
+    @folding.setting.start == before.pieces[found].end
+      and @folding.setting.shape == Shape { width: setting.shape.width }
   }
 
   claim if result is not :pinned(_) { self == old self }
-  claim @is_turned == old @is_turned
+  claim @folding.is_turned == old @folding.is_turned
 
   // Only that piece becomes pinned, and nothing else about the sweater changes.
   claim @sweater.pattern == old @sweater.pattern
@@ -141,10 +151,10 @@ pub fn Game.pin(edit self) -> PinResult {
       == Piece { ..piece, is_pinned: piece.is_pinned or result == :pinned(index) }
   }
 
-  outcome = @sweater.puzzle.pin(@setting)
+  outcome = @sweater.puzzle.pin(@folding.setting)
   if outcome is :pinned(index) {
     start = @sweater.puzzle.pieces[index].end
-    @setting = Setting { start, shape: Shape { width: @setting.shape.width } }
+    @folding.setting = Setting { start, shape: Shape { width: @folding.setting.shape.width } }
   }
 
   outcome
@@ -153,25 +163,26 @@ pub fn Game.pin(edit self) -> PinResult {
 pub fn Game.rows(self, count: Size) -> List<Row> {
   // They're the strand as it's folded at the player's setting, with every unit in its order.
   spec strand = @sweater.puzzle.strand
+  spec setting = @folding.setting
   claim result.size == count
-  claim every index in 0..count { fold.is_row(result[index], strand, @setting, index) }
+  claim every index in 0..count { fold.is_row(result[index], strand, setting, index) }
   claim result.flat_map(row => row.yarn)
-    == fold.stretch(strand, @setting.start, @setting.start + fold.yarn_for(@setting.shape, count))
+    == fold.stretch(strand, setting.start, setting.start + fold.yarn_for(setting.shape, count))
 
-  fold.fold(@sweater.puzzle.strand, @setting, count)
+  fold.fold(@sweater.puzzle.strand, @folding.setting, count)
 }
 
 // Up to `count` plain rows that end at the start, bottom first. Without them, a player couldn't see
 // that a piece's first rows had been left out.
 pub fn Game.rows_before(self, count: Size) -> List<Row> {
-  claim result.size == min(count, @setting.start / @setting.shape.width)
+  claim result.size == min(count, @folding.setting.start / @folding.setting.shape.width)
   claim every index, row in result {
-    is_row_before(row, @sweater.puzzle.strand, @setting, result.size - index)
+    is_row_before(row, @sweater.puzzle.strand, @folding.setting, result.size - index)
   }
 
-  width = @setting.shape.width
-  available = min(count, @setting.start / width)
-  earlier = Setting { start: @setting.start - available * width, shape: Shape { width } }
+  (start, width) = (@folding.setting.start, @folding.setting.shape.width)
+  available = min(count, start / width)
+  earlier = Setting { start: start - available * width, shape: Shape { width } }
   var rows = fold.fold(@sweater.puzzle.strand, earlier, available)
 
   // The last of them has to lead into row 0, which runs rightward.

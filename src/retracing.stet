@@ -6,18 +6,17 @@ pub type Press = move(Move) | pin
 
 // Makes all these presses, and then takes back a step for each one that changed the setting.
 pub fn play_and_take_back(edit played: App, presses: [Press]) {
-  claim played.game.setting == (old played).game.setting
-  claim played.game.is_turned == (old played).game.is_turned
+  claim played.game.folding == (old played).game.folding
   claim played.last_step == (old played).last_step
 
   first = presses.first() else return
-  before = played.game.setting
+  before = played.game.folding.setting
   match first {
     :move(move) => played.apply(move)
     :pin => played.pin()
   }
 
-  is_step = played.game.setting != before
+  is_step = played.game.folding.setting != before
   play_and_take_back(edit played, presses[1..])
   if is_step { played.take_back() }
 }

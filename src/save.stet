@@ -14,7 +14,7 @@ pub Save is Json { is_saved = true }
 // It ends at its closing brace, so it can't be cut short and still be read.
 pub fn Save.encode(self) -> Text {
   // The text reads back as this save, and as no other.
-  claim json.spells(result, self)
+  claim json.spells(result, self) and json.try_decode<Save>(result) == self
 
   json.encode(self)
 }
@@ -29,7 +29,7 @@ pub fn decode(seed: u32, contents: [u8]) -> Save? {
 
 // The other dials' ranges are in their types, which are checked as they're read.
 fn Save.makes_sense(self) -> Bool {
-  @progress.setting.start <= Game.new(@seed).length()
+  @progress.folding.setting.start <= Game.new(@seed).length()
     and Part.all.all(part => @progress.pins.count(pin => pin == part) <= 1)
 }
 
@@ -39,7 +39,7 @@ pub fn Save.game(self) -> Game {
     result.sweater.puzzle.has_pinned(part) == @progress.pins.has(part)
   }
 
-  claim result.setting == @progress.setting and result.is_turned == @progress.is_turned
+  claim result.folding == @progress.folding
 
   var resumed = Game.new(@seed)
   resumed.restore(@progress)
@@ -52,7 +52,7 @@ pub fn merged(earlier: Progress, later: Progress) -> Progress {
     result.pins.has(part) == (earlier.pins.has(part) or later.pins.has(part))
   }
 
-  claim result.setting == later.setting and result.is_turned == later.is_turned
+  claim result.folding == later.folding
 
   Progress {
     ..later,

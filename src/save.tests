@@ -1,11 +1,16 @@
 import ./fold { Setting, Shape }
+import ./game { Folding }
 
 const example = `{"seed":1,"serial":3,"progress":{"pins":["front_yoke","collar"],`
   + `"setting":{"start":722,"shape":{"width":31,"ribbing":2,"taper":5}},"is_turned":true}}`
 
 test "a save is written and read as this text" {
   setting = Setting { start: 722, shape: Shape { width: 31, ribbing: 2, taper: 5 } }
-  progress = Progress { pins: [:front_yoke, :collar], setting, is_turned: true }
+  progress = Progress {
+    pins: [:front_yoke, :collar],
+    folding: Folding { setting, is_turned: true },
+  }
+
   kept = Save { seed: 1, serial: 3, progress }
   expect kept.encode() == example and decode(1, example) == kept
   expect kept.game().progress() == progress

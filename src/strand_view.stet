@@ -2,7 +2,7 @@
 import colors { ColorSupport }
 import extra/term_ui as ui
 import extra/tui { Frame, Style }
-import ./fold { Row, max_width }
+import ./fold { Row, Setting, max_width }
 import ./game { Game }
 import ./grid
 import ./meter
@@ -61,14 +61,14 @@ fn draw_map(edit frame: Frame, game: Game) {
     frame.put(from, 0, "━".repeat(to - from + 1), Style { color: :green })
   }
 
-  frame.put(game.setting.start * last / game.length(), 0, "◆", Style { color: :yellow })
+  frame.put(game.folding.setting.start * last / game.length(), 0, "◆", Style { color: :yellow })
 }
 
 // The strand around the start, pulled straight.
 fn draw_strand(edit frame: Frame, palette: ColorSupport, game: Game) {
   marker = max_width / 2
   for column in 0..frame.columns {
-    dye = game.sweater.puzzle.strand.get(game.setting.start + column - marker) else continue
+    dye = game.sweater.puzzle.strand.get(game.folding.setting.start + column - marker) else continue
     frame.put(column, 0, "▄", Style { color: dye.shade().on(palette) })
   }
 
@@ -78,8 +78,8 @@ fn draw_strand(edit frame: Frame, palette: ColorSupport, game: Game) {
 fn draw_folding(edit frame: Frame, palette: ColorSupport, game: Game, zoom: Int) {
   start_line = max(frame.rows - 1 - rows_below_start * zoom / 2, 0)
   pairs_above = start_line / zoom
-  above = row_pixels(game.rows(2 * pairs_above), 2 * pairs_above, game.is_turned)
-  below = row_pixels(game.rows_before(rows_below_start), rows_below_start, game.is_turned)
+  above = row_pixels(game.rows(2 * pairs_above), 2 * pairs_above, game.folding.is_turned)
+  below = row_pixels(game.rows_before(rows_below_start), rows_below_start, game.folding.is_turned)
   pixels.draw(edit frame, palette, above, 0, start_line - pairs_above * zoom, zoom)
   frame.put(0, start_line, "╌".repeat(max_width * zoom), Style { color: :yellow })
   frame.put(2, start_line, " first row ▲ ", Style { color: :yellow })
@@ -117,8 +117,8 @@ table lamp_color(percent: Int) -> Shade {
 }
 
 fn dials(game: Game) {
-  shape = game.setting.shape
-  dial("Start", "{game.setting.start.with_commas()} of {game.length().with_commas()}", "← → ↑ ↓")
+  Setting { start, shape } = game.folding.setting
+  dial("Start", "{start.with_commas()} of {game.length().with_commas()}", "← → ↑ ↓")
   dial("Width", "{shape.width} stitches", "- +")
   dial("Ribbing", if shape.ribbing == 0 { "none" } else { row_count(shape.ribbing) }, "R r")
   dial("Taper", if shape.taper == 0 { "none" } else { "every {row_count(shape.taper)}" }, "T t")

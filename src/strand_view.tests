@@ -1,6 +1,6 @@
 import ./app { App }
 import ./dye { Dye }
-import ./fold { Setting, Shape }
+import ./fold { Shape }
 import ./helpers/screens
 import ./winning
 
@@ -61,8 +61,8 @@ fn model_percent(rows: [ModelRow]) -> Int? {
 
 // The color that a column shows, from whichever side the folding faces.
 fn model_color(game: Game, row: ModelRow, x: Int) -> u8 {
-  last = 35 - game.setting.shape.width % 2
-  row.get(if game.is_turned { last - x } else { x })?.code else backdrop.code
+  last = 35 - game.folding.setting.shape.width % 2
+  row.get(if game.folding.is_turned { last - x } else { x })?.code else backdrop.code
 }
 
 // Where a screen of this size has the folding. `start_line` is the line that says "first row".
@@ -81,7 +81,7 @@ fn check_folding(app: App, layout: Layout) {
   (dots, lines) = (screens.dots(frame), frame.text().lines().map(line => Text(line)))
   expect lines[layout.start_line].starts_with("╌╌ first row ▲ ╌")
 
-  rows = model_rows(game.sweater.puzzle.strand, game.setting, layout.rows)
+  rows = model_rows(game.sweater.puzzle.strand, game.folding.setting, layout.rows)
   for index, row in rows {
     top = 2 * layout.start_line - (index + 1) * zoom
     percent = model_percent(rows[max(index - 1, 0)..=index])
@@ -106,7 +106,7 @@ fn folded_at(seed: u32, setting: Setting, is_turned: Bool = false) -> App {
     start: setting.start % (app.game.length() + 1),
   })
 
-  expect app.game.is_turned == is_turned
+  expect app.game.folding.is_turned == is_turned
   app
 }
 

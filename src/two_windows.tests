@@ -3,10 +3,9 @@
 import system { FakeDisk }
 import ./app { App }
 import ./basket
-import ./game { Game }
+import ./game { Folding, Game }
 import ./helpers/machine
 import ./winning
-import ./fold
 
 with Env = machine.environment(), Fs, Disk, FileInfo, FileControl = FakeDisk.new()
 
@@ -23,11 +22,11 @@ type Action =
   | damage
 
 // What a player can see of a sweater.
-data Seen { pins: Set<Int>, folding: (fold.Setting, Bool) }
+data Seen { pins: Set<Int>, folding: Folding }
 
 fn seen(current: Game) -> Seen {
   pins = [0, 1, 2, 3, 4, 5, 6].filter(index => current.sweater.puzzle.pieces[index].is_pinned)
-  Seen { pins: Set.of(pins), folding: (current.setting, current.is_turned) }
+  Seen { pins: Set.of(pins), folding: current.folding }
 }
 
 data ModelBasket {

@@ -32,7 +32,7 @@ test "the keys reach any setting from any other" (first: Setting, second: Settin
   for setting in [first, second] {
     target = Setting { ..setting, start: setting.start % (app.game.length() + 1) }
     _ = press(edit app, keys_for(target))
-    expect app.game.setting == target
+    expect app.game.folding.setting == target
   }
 }
 
@@ -163,7 +163,7 @@ test "a piece can be pinned from either side" {
   if is_turned { _ = press(edit app, up) }
   piece = app.game.sweater.puzzle.pieces[each(0..7)]
   winning.turn_dials(edit app.game, piece.knitted_as)
-  expect app.game.is_turned == is_turned
+  expect app.game.folding.is_turned == is_turned
   expect press(edit app, "\r").text().contains("That's the {piece.part.name.replace("_", " ")}!")
 }
 
@@ -178,7 +178,9 @@ test "u after a pin brings back its folding, and the piece stays pinned and save
   _ = press(edit app, keys_for(piece.knitted_as))
   sharp = game.Progress { ..app.game.progress(), pins: [piece.part] }
   expect press(edit app, "\r\tu").text().contains("1 of 7 pinned") and app.game.progress() == sharp
-  expect App.open(1).game.setting.start == piece.end  // u doesn't save, any more than a move does.
+
+  // u doesn't save, any more than a move does.
+  expect App.open(1).game.folding.setting.start == piece.end
   expect press(edit app, "\r").text().contains("You've already pinned")
   _ = press(edit app, "b")
   expect App.open(1).game.progress() == sharp
@@ -215,7 +217,7 @@ const move_keys: List<Text> = [
 const other_keys: List<Text> = ["\r", " ", "U", "\tu\t", "bub", "?u?"]
 
 test "u agrees with a plain list of foldings" (actions: List<Action>) {
-  var app = App.new(1), earlier = List<(Setting, Bool)>()
+  var app = App.new(1), earlier = List<game.Folding>()
   winning.turn_dials(edit app.game, app.game.sweater.puzzle.pieces[0].knitted_as)
   for action in actions + List.filled(actions.size, Action.take_back) {
     before = app.game.progress()
@@ -228,10 +230,10 @@ test "u agrees with a plain list of foldings" (actions: List<Action>) {
     if app.screen is :sweater { _ = press(edit app, "\t") }
     if action is :take_back {
       expect app.notice == if earlier.is_empty() { "Nothing to take back." } else { "" }
-      (setting, is_turned) = earlier.pop() else (before.setting, before.is_turned)
-      expect app.game.progress() == game.Progress { pins: before.pins, setting, is_turned }
-    } else if app.game.setting != before.setting {
-      earlier.push((before.setting, before.is_turned))
+      folding = earlier.pop() else before.folding
+      expect app.game.progress() == game.Progress { pins: before.pins, folding }
+    } else if app.game.folding.setting != before.folding.setting {
+      earlier.push(before.folding)
     }
   }
 }
@@ -243,7 +245,7 @@ test "a cuff isn't taken for the collar while its sleeve's taper is still to be 
   cuff = Setting { ..sleeve.knitted_as, shape: Shape { ..sleeve.knitted_as.shape, taper: 0 } }
   _ = press(edit app, keys_for(cuff) + "\r")
   expect app.notice.starts_with("No piece")
-  expect app.game.setting == cuff
+  expect app.game.folding.setting == cuff
 }
 
 test "the last pin, and no earlier one, brings the flock home" {

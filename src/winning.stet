@@ -21,13 +21,13 @@ pub fn win(edit game: Game) {
 pub fn turn_dials(edit game: Game, target: Setting) {
   proved require target.start <= game.length()
 
-  claim game.setting == target and game.sweater == (old game).sweater
+  claim game.folding.setting == target and game.sweater == (old game).sweater
 
   game.apply(:to_first)
   game.apply(:straighten)
   for _ in 0..target.start { game.apply(:slide(1)) }
-  for _ in game.setting.shape.width..target.shape.width { game.apply(:widen(1)) }
-  for _ in target.shape.width..game.setting.shape.width { game.apply(:widen(-1)) }
+  for _ in game.folding.setting.shape.width..target.shape.width { game.apply(:widen(1)) }
+  for _ in target.shape.width..game.folding.setting.shape.width { game.apply(:widen(-1)) }
   for _ in 0..target.shape.ribbing { game.apply(:rib(1)) }
   for _ in 0..target.shape.taper { game.apply(:taper(1)) }
 }

@@ -3,7 +3,7 @@ import io
 import extra/tui { Frame }
 import server/scenarios { HostProcess, main_host, read_file_bytes, start_command, wait, write_file }
 import ../fold { Setting }
-import ../game { Progress }
+import ../game { Folding, Progress }
 import ./machine
 import ../main
 import ../pattern { Part }
@@ -31,7 +31,7 @@ pub fn names_in_folder() -> List<Text> {
 }
 
 pub fn write_save(seed: u32, pins: [Part], setting: Setting) {
-  progress = Progress { pins, setting, is_turned: false }
+  progress = Progress { pins, folding: Folding { setting, is_turned: false } }
   write_file(machine.save_path(seed), Save { seed, serial: 1, progress }.encode())
 }
 

@@ -190,6 +190,6 @@ test "no mix of ways to leave, at any moment, loses a pin or the folding" (
     expect window.process.wait_for_exit(5s) is not none
     progress = saved_progress(1)
     expect progress.pins == [:front_yoke]
-    expect progress.setting == Setting { start: 691, shape: Shape { width: 32 } }
+    expect progress.folding.setting == Setting { start: 691, shape: Shape { width: 32 } }
   })
 }

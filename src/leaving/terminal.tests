@@ -32,7 +32,7 @@ test "the terminal is put back after SIGTERM" {
 
 fn is_folding_saved() -> Bool {
   contents = Fs.files.get(machine.save_path(1)) else return false
-  save.decode(1, contents)?.progress.setting.shape.width == 26
+  save.decode(1, contents)?.progress.folding.setting.shape.width == 26
 }
 
 // It stays open, but stops reading. `has_room` says whether its buffer still takes the first byte
