@@ -3,12 +3,10 @@ import colors { ColorSupport }
 import ./basket
 import ./game { Folding, Game, Progress }
 import ./knitting { shows }
-import ./near_miss { NearMiss, cuts_off_ribbing, fits, fits_best }
+import ./near_miss { explains }
 import ./pattern { Part, Side }
 import ./puzzle { keeps_progress }
 import ./save { Save }
-
-const no_piece = "No piece looks like that. Is it sharp, with its bottom edge on the first row?"
 
 pub type Screen = strand | sweater
 pub type Dialog = help | confirm_quit | confirm_resume(seed: u32) | confirm_unravel(seed: u32)
@@ -250,7 +248,7 @@ pub fn App.pin(edit self) {
   claim if puzzle.pieces.any(piece => shows(puzzle.strand, setting, piece.picture)) {
     not @notice.starts_with("Nearly!")
   } else {
-    explains(@notice, old @game) and @game == old @game
+    explains(@notice, puzzle, setting) and @game == old @game
   }
 
   before = @game.folding
@@ -261,33 +259,8 @@ pub fn App.pin(edit self) {
       @show_off(@part(index))
     }
     :already_pinned(index) => @notice = "You've already pinned the {@part(index).title}."
-    :no_match => @notice = refusal(@game)
+    :no_match => @notice = near_miss.refusal(@game.sweater.puzzle, @game.folding.setting)
   }
-}
-
-// The notice tells of the best near miss, or says that there's none.
-spec fn explains(notice: Str, current: Game) -> Bool {
-  (puzzle, setting) = (current.sweater.puzzle, current.folding.setting)
-  if every miss: NearMiss { not fits(puzzle, setting, miss) } { return notice == no_piece }
-  any miss: NearMiss {
-    fits_best(puzzle, setting, miss) and notice == nearly(miss, cuts_off_ribbing(puzzle, miss))
-  }
-}
-
-// Why a folding that shows no piece can't be pinned.
-fn refusal(current: Game) -> Text {
-  claim explains(result, current)
-
-  puzzle = current.sweater.puzzle
-  miss = near_miss.find(puzzle, current.folding.setting) else return no_piece
-
-  // Ribbing is at the bottom, so a piece that has any loses some with its lowest row.
-  nearly(miss, miss.direction is :lower and puzzle.pieces[miss.piece].knitted_as.shape.ribbing > 0)
-}
-
-fn nearly(miss: NearMiss, lacks_ribbing: Bool) -> Text {
-  ending = if lacks_ribbing { ", with ribbing." } else { "." }
-  "Nearly! It begins {miss.rows.with_noun("row", "rows")} {miss.direction.name}{ending}"
 }
 
 fn App.part(self, piece: Size) -> Part { @game.sweater.puzzle.pieces[piece].part }

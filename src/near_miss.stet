@@ -1,4 +1,5 @@
-// Recognizing a folding that has a piece in focus, but begins a few rows from its bottom edge.
+// Recognizing a folding that has a piece in focus, but begins a few rows from its bottom edge,
+// and saying so.
 import ./dye { Dye }
 import ./fold { Setting }
 import ./knitting { restores, shows_above }
@@ -7,14 +8,16 @@ import ./puzzle { Puzzle }
 const max_rows_off = 4
 const min_rows_left = 4
 
+const no_piece = "No piece looks like that. Is it sharp, with its bottom edge on the first row?"
+
 // Where the piece begins, as seen from the folding's first row. A tie goes to the earlier case.
-pub type Direction = lower | higher
+type Direction = lower | higher
 
 // `piece` is a position in the puzzle's pieces.
-pub data NearMiss { piece: Size, rows: Size, direction: Direction }
+data NearMiss { piece: Size, rows: Size, direction: Direction }
 
 // The folding shows that unpinned piece without its lowest rows, or whole on top of other rows.
-pub spec fn fits(puzzle: Puzzle, setting: Setting, miss: NearMiss) -> Bool {
+spec fn fits(puzzle: Puzzle, setting: Setting, miss: NearMiss) -> Bool {
   piece = puzzle.pieces.get(miss.piece) else return false
   not piece.is_pinned and 1 <= miss.rows <= 4 and match miss.direction {
     :lower => piece.picture.size >= miss.rows + 4
@@ -42,21 +45,44 @@ spec fn comes_before(puzzle: Puzzle, one: NearMiss, other: NearMiss) -> Bool {
   puzzle.pieces[one.piece].picture.size > puzzle.pieces[other.piece].picture.size
 }
 
-pub spec fn fits_best(puzzle: Puzzle, setting: Setting, miss: NearMiss) -> Bool {
+spec fn fits_best(puzzle: Puzzle, setting: Setting, miss: NearMiss) -> Bool {
   fits(puzzle, setting, miss) and every other: NearMiss {
     if fits(puzzle, setting, other) { not comes_before(puzzle, other, miss) }
   }
 }
 
-pub spec fn cuts_off_ribbing(puzzle: Puzzle, miss: NearMiss) -> Bool {
+spec fn cuts_off_ribbing(puzzle: Puzzle, miss: NearMiss) -> Bool {
   require miss.piece < puzzle.pieces.size
 
   ribbing = puzzle.pieces[miss.piece].knitted_as.shape.ribbing
   miss.direction is :lower and any row in 0..miss.rows { row < ribbing }
 }
 
+// The notice tells of the best near miss, or says that there's none.
+pub spec fn explains(notice: Str, puzzle: Puzzle, setting: Setting) -> Bool {
+  if every miss: NearMiss { not fits(puzzle, setting, miss) } { return notice == no_piece }
+  any miss: NearMiss {
+    fits_best(puzzle, setting, miss) and notice == nearly(miss, cuts_off_ribbing(puzzle, miss))
+  }
+}
+
+// Why a folding that shows no piece can't be pinned.
+pub fn refusal(puzzle: Puzzle, setting: Setting) -> Text {
+  claim explains(result, puzzle, setting)
+
+  miss = find(puzzle, setting) else return no_piece
+
+  // Ribbing is at the bottom, so a piece that has any loses some with its lowest row.
+  nearly(miss, miss.direction is :lower and puzzle.pieces[miss.piece].knitted_as.shape.ribbing > 0)
+}
+
+fn nearly(miss: NearMiss, lacks_ribbing: Bool) -> Text {
+  ending = if lacks_ribbing { ", with ribbing." } else { "." }
+  "Nearly! It begins {miss.rows.with_noun("row", "rows")} {miss.direction.name}{ending}"
+}
+
 // The nearest miss of a piece that isn't pinned yet.
-pub fn find(puzzle: Puzzle, setting: Setting) -> NearMiss? {
+fn find(puzzle: Puzzle, setting: Setting) -> NearMiss? {
   claim if result is some(miss) { fits_best(puzzle, setting, miss) }
   claim if result is none {
     every miss: NearMiss { not fits(puzzle, setting, miss) }
