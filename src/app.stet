@@ -3,6 +3,7 @@ import colors { ColorSupport }
 import ./basket
 import ./game { Folding, Game, Progress }
 import ./knitting { shows }
+import ./listing { Listing }
 import ./near_miss { explains }
 import ./pattern { Part, Side }
 import ./puzzle { keeps_progress }
@@ -10,18 +11,6 @@ import ./save { Save }
 
 pub type Screen = strand | sweater
 pub type Dialog = help | confirm_quit | confirm_resume(seed: u32) | confirm_unravel(seed: u32)
-
-// The basket as it's shown. The saves are frozen because the app is copied at every key.
-pub data Listing { saves: Frozen<List<Save>>, selected: Size = 0, notice: Text = "" }
-
-// Selects the last sweater if the list no longer reaches `selected`.
-fn Listing.load(selected: Size) -> Listing {
-  saves = basket.list() catch _ {
-    return Listing { saves: Frozen.of(List<Save>()), notice: "The save folder couldn't be read." }
-  }
-
-  Listing { selected: min(selected, max(saves.size - 1, 0)), saves: Frozen.of(saves) }
-}
 
 // A key press that changed the setting. Steps form a frozen chain, and not a list, so that copying
 // the app and adding a step cost the same however many there are.

@@ -1,7 +1,7 @@
 // The list of saved sweaters, with the selected one's front beside it.
 import colors { ColorSupport }
 import extra/term_ui as ui
-import ./app { Listing }
+import ./listing { Listing }
 import ./pattern { Part }
 import ./save { Save }
 import ./sweater_view
