@@ -1,20 +1,17 @@
 // The state of the interface around a game.
 import colors { ColorSupport }
 import ./basket
-import ./game { Folding, Game, Progress }
+import ./game { Game, Progress }
 import ./knitting { shows }
 import ./listing { Listing }
 import ./near_miss { explains }
 import ./pattern { Part, Side }
 import ./puzzle { keeps_progress }
 import ./save { Save }
+import ./steps { Steps, is_recorded }
 
 pub type Screen = strand | sweater
 pub type Dialog = help | confirm_quit | confirm_resume(seed: u32) | confirm_unravel(seed: u32)
-
-// A key press that changed the setting. Steps form a frozen chain, and not a list, so that copying
-// the app and adding a step cost the same however many there are.
-pub data Step { before: Folding, previous: Frozen<Step>? }
 
 // What a window knows of its sweater's save. Once it's found damaged, it stays so until a save
 // succeeds, since a save that fails may already have set it aside.
@@ -25,7 +22,7 @@ pub data App {
   game: Game,
   saved: Progress,  // the game as this window opened it, or last saved it
   save_file: SaveFile = :never_had,
-  last_step: Frozen<Step>? = none,
+  steps: Steps = Steps {},
   has_save_failed: Bool = false,
   palette: ColorSupport = :ansi256,
   screen: Screen = :strand,
@@ -132,7 +129,7 @@ pub fn App.ask_to_resume(edit self, seed: u32) {
 
 pub fn App.resume(edit self, seed: u32) {
   claim if seed == old @seed { carries_on(old self, self) }
-  claim @last_step is none
+  claim @steps.latest is none
 
   if seed == @seed { @reopen() } else { @take_up(App.open(seed)) }
 }
@@ -147,9 +144,9 @@ fn App.reopen(edit self) {
 
 pub fn App.unravel(edit self, seed: u32) {
   claim if seed == old @seed and basket.remove returned _ {
-    @last_step is none
+    @steps.latest is none
   } else {
-    @last_step == old @last_step
+    @steps == old @steps
   }
 
   selected = @listing?.selected else return
@@ -168,34 +165,18 @@ fn App.take_up(edit self, take other: App) {
 }
 
 pub fn App.apply(edit self, move: game.Move) {
-  claim is_recorded(old self, self)
+  claim is_recorded(old @steps, @steps, old @game.folding, @game.folding)
 
   @notice.clear()
   before = @game.folding
   @game.apply(move)
-  @record_step(before)
-}
-
-// A key that changed the setting is one more step. Any other keeps the steps and the facing.
-spec fn is_recorded(before: App, after: App) -> Bool {
-  if after.game.folding.setting == before.game.folding.setting {
-    return after.last_step == before.last_step and after.game.folding == before.game.folding
-  }
-
-  after.last_step is some(step)
-    and step.before == before.game.folding
-    and step.previous == before.last_step
-}
-
-fn App.record_step(edit self, before: Folding) {
-  if @game.folding.setting == before.setting { return }
-  @last_step = Frozen.of(Step { before, previous: @last_step })
+  @steps.record(before, @game.folding)
 }
 
 pub fn App.take_back(edit self) {
-  claim if old @last_step is some(latest) {
+  claim if old @steps.latest is some(latest) {
     @game.folding == latest.before
-      and self == App { ..old self, game: @game, last_step: latest.previous, notice: "" }
+      and self == App { ..old self, game: @game, steps: latest.earlier, notice: "" }
   } else {
     self == App { ..old self, notice: "Nothing to take back." }
   }
@@ -203,14 +184,13 @@ pub fn App.take_back(edit self) {
   // It never costs a pin, even if the step made one.
   claim @game.sweater == old @game.sweater
 
-  step = @last_step else {
+  before = @steps.take_back() else {
     @notice = "Nothing to take back."
     return
   }
 
   @notice.clear()
-  @game.refold(step.before)
-  @last_step = step.previous
+  @game.refold(before)
 }
 
 pub fn App.go_to(edit self, screen: Screen) {
@@ -223,7 +203,7 @@ pub fn App.turn_over(edit self) {
 }
 
 pub fn App.pin(edit self) {
-  claim is_recorded(old self, self)
+  claim is_recorded(old @steps, @steps, old @game.folding, @game.folding)
 
   // Unless it pins a piece, it costs the player nothing, not even their place.
   claim if @game.sweater == old @game.sweater { @game == old @game }
@@ -243,7 +223,7 @@ pub fn App.pin(edit self) {
   before = @game.folding
   match @game.pin() {
     :pinned(index) => {
-      @record_step(before)
+      @steps.record(before, @game.folding)
       @save_changes()
       @show_off(@part(index))
     }

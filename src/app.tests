@@ -18,5 +18,5 @@ test "a key copies none of a million steps, and they can all be forgotten at onc
 
   expect start == 5808
   played.take_up(App.new(1))
-  expect played.last_step is none
+  expect played.steps.latest is none
 }

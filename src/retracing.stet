@@ -7,7 +7,7 @@ pub type Press = move(Move) | pin
 // Makes all these presses, and then takes back a step for each one that changed the setting.
 pub fn play_and_take_back(edit played: App, presses: [Press]) {
   claim played.game.folding == (old played).game.folding
-  claim played.last_step == (old played).last_step
+  claim played.steps == (old played).steps
 
   first = presses.first() else return
   before = played.game.folding.setting
