@@ -1,4 +1,6 @@
 // The state of the interface around a game.
+part save_state
+
 import colors { ColorSupport }
 import ./basket
 import ./game { Game, Progress }
@@ -13,18 +15,16 @@ import ./steps { Steps, is_recorded }
 pub type Screen = strand | sweater
 pub type Dialog = help | confirm_quit | confirm_resume(seed: u32) | confirm_unravel(seed: u32)
 
-// What a window knows of its sweater's save. Once it's found damaged, it stays so until a save
-// succeeds, since a save that fails may already have set it aside.
-pub type SaveFile = never_had | whole | damaged
-
 pub data App {
+  // These belong to the window, and stay when it takes up another sweater.
+  palette: ColorSupport = :ansi256,
+  has_save_failed: Bool = false,  // its latest try, at any sweater, which shows as "not saved"
+
+  // The rest belong to the open sweater.
   seed: u32,
   game: Game,
-  saved: Progress,  // the game as this window opened it, or last saved it
-  save_file: SaveFile = :never_had,
+  save_state: SaveState = :no_save,
   steps: Steps = Steps {},
-  has_save_failed: Bool = false,
-  palette: ColorSupport = :ansi256,
   screen: Screen = :strand,
   side: Side = :front,  // the side of the sweater that faces up
   notice: Text = "",
@@ -38,10 +38,7 @@ pub spec fn carries_on(before: App, after: App) -> Bool {
     and keeps_progress(before.game.sweater.puzzle, after.game.sweater.puzzle)
 }
 
-pub fn App.new(seed: u32) -> App {
-  fresh = Game.new(seed)
-  App { seed, saved: fresh.progress(), game: fresh }
-}
+pub fn App.new(seed: u32) -> App { App { seed, game: Game.new(seed) } }
 
 // Resumes a sweater, or begins it.
 pub fn App.open(seed: u32) -> App {
@@ -59,8 +56,7 @@ fn App.resumed(kept: Save) -> App {
   restored = kept.game()
   App {
     seed: kept.seed,
-    saved: restored.progress(),
-    save_file: :whole,
+    save_state: :whole(restored.progress()),
     screen: first_screen(restored),
     game: restored,
     notice: "Welcome back.",
@@ -69,52 +65,6 @@ fn App.resumed(kept: Save) -> App {
 
 fn first_screen(resumed: Game) -> Screen {
   if resumed.sweater.puzzle.is_solved() { :sweater } else { :strand }
-}
-
-pub fn App.save_changes(edit self) {
-  spec current = (old @game).progress()
-  claim before basket.keep(seed, kept) { seed == old @seed and kept == current }
-
-  // A save that this window resumed or wrote is never just assumed to be whole.
-  claim if old @save_file is :whole { basket.is_damaged(old @seed) called }
-
-  // A change or a damaged save is written, or else the player is told that it wasn't.
-  claim (basket.keep called) == (current != old @saved or knows_of_damage(old self))
-  claim if basket.keep returned _ {
-    self == App { ..old self, saved: current, save_file: :whole, has_save_failed: false }
-  } else if basket.keep never called {
-    self == old self
-  } else {
-    save_file = if knows_of_damage(old self) { SaveFile.damaged } else { old @save_file }
-    self == App { ..old self, save_file, has_save_failed: true }
-  }
-
-  if @save_file is :whole and basket.is_damaged(@seed) { @save_file = :damaged }
-  if not @needs_saving() { return }
-  progress = @game.progress()
-  basket.keep(@seed, progress) catch _ {
-    @has_save_failed = true
-    return
-  }
-
-  @saved = progress
-  @save_file = :whole
-  @has_save_failed = false
-}
-
-spec fn knows_of_damage(before: App) -> Bool {
-  before.save_file is :damaged
-    or (before.save_file is :whole and basket.is_damaged(before.seed) returned true)
-}
-
-pub fn App.needs_saving(self) -> Bool { @save_file is :damaged or @game.progress() != @saved }
-
-pub fn App.has_unsaved_pin(self) -> Bool {
-  claim result == any piece in @game.sweater.puzzle.pieces {
-    piece.is_pinned and (@save_file is :damaged or not @saved.pins.has(piece.part))
-  }
-
-  @game.progress().pins.any(part => @save_file is :damaged or not @saved.pins.has(part))
 }
 
 pub fn App.open_basket(edit self) {
@@ -138,7 +88,7 @@ pub fn App.resume(edit self, seed: u32) {
 fn App.reopen(edit self) {
   opened = App.open(@seed)
   folding = if @needs_saving() { @game.folding } else { opened.game.folding }
-  @game.restore(Progress { pins: opened.saved.pins, folding })
+  @game.restore(Progress { ..opened.game.progress(), folding })
   @take_up(App { ..opened, game: @game, screen: first_screen(@game) })
 }
 
@@ -159,7 +109,6 @@ pub fn App.unravel(edit self, seed: u32) {
   @listing = Listing.load(selected)
 }
 
-// Keeps just what belongs to the window, and not to a sweater.
 fn App.take_up(edit self, take other: App) {
   self = App { ..other, palette: @palette, has_save_failed: @has_save_failed }
 }

@@ -101,7 +101,7 @@ test "nor if the pin can be saved by now" {
   _ = press(edit app, "{pin_front_yoke}b")
   Fs.free_bytes = 1_000_000
   _ = press(edit app, "\r")
-  expect app == App.open(2) and App.open(1).saved.pins == [:front_yoke]
+  expect app == App.open(2) and App.open(1).game.progress().pins == [:front_yoke]
 }
 
 test "resuming the open sweater brings in what another window has saved since" {

@@ -23,10 +23,16 @@ pub type Game { pub readonly sweater: Sweater, pub readonly folding: Folding = f
   claim @folding.setting.start <= @sweater.puzzle.strand.size
   claim every method { keeps_progress((old @sweater).puzzle, @sweater.puzzle) }
 
-pub fn Game.new(seed: u32) -> Game { Game { sweater: sweater.unraveled(seed) } }
+pub fn Game.new(seed: u32) -> Game {
+  claim result.progress() == no_progress
+
+  Game { sweater: sweater.unraveled(seed) }
+}
 
 // All that the player has done to a sweater. The rest comes from its seed.
 pub data Progress { pins: List<Part>, folding: Folding }
+
+pub const no_progress = Progress { pins: [], folding: first_folding }
 
 // A save has the folding's fields beside the pins. format.Flat would write the same text, but that
 // can't be proved to read back.

@@ -33,7 +33,7 @@ test "--new is refused with --seed" {
 
 test "a random seed is never one that's in the basket, even finished" {
   run_as_written()
-  basket.keep(7, game.Progress { ..App.new(7).saved, pins: pattern.Part.all })
+  basket.keep(7, game.Progress { ..game.no_progress, pins: pattern.Part.all })
   Random.below.answer_next(7)
   expect choose_seed(Options { seed: none, new: each(false, true) }) == 8
 }
