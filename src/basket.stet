@@ -46,8 +46,14 @@ fn look_up(folder: Folder, seed: u32) -> Found {
   if save.decode(seed, contents) is some(kept) { :saved(kept) } else { :damaged }
 }
 
-// Call this only under the lock, or it could move a good save that has just replaced a damaged one.
-fn look_up_or_set_aside(folder: Folder, seed: u32) -> Found {
+// A window's turn to change one seed's save. It holds the folder's lock until it's dropped.
+type Turn { folder: Folder, lock: io.Lock, found: Found }
+
+// Locks the folder, and then looks at the save, which it sets aside if it's damaged. Without the
+// lock, that could move a good save that had just replaced a damaged one.
+fn take_turn(seed: u32, makes_folder: Bool = false) -> Turn {
+  folder = if makes_folder { Folder.open_or_create(place()) } else { Folder.open_to_edit(place()) }
+  lock = folder.lock(longest_wait)
   found = look_up(folder, seed)
   if found is :damaged {
     var number = 1
@@ -55,7 +61,7 @@ fn look_up_or_set_aside(folder: Folder, seed: u32) -> Found {
     folder.rename_new(file_name(seed), damaged_name(seed, number))
   }
 
-  found
+  Turn { folder, lock, found }
 }
 
 fn damaged_name(seed: u32, number: Int) -> Text { "seed-{seed}.damaged-{number}" }
@@ -99,13 +105,8 @@ pub fn open(seed: u32) -> Found {
   if found is not :damaged { return found }
 
   // If it can't be moved now, `keep` moves it before it writes.
-  set_aside(seed) catch _ { :damaged }
-}
-
-fn set_aside(seed: u32) -> Found {
-  folder = Folder.open_to_edit(place())
-  _lock = folder.lock(longest_wait)
-  look_up_or_set_aside(folder, seed)
+  turn = take_turn(seed) catch _ { return :damaged }
+  turn.found
 }
 
 // Saves a sweater as the latest, along with any pins that its save has already.
@@ -115,21 +116,25 @@ pub fn keep(seed: u32, progress: Progress) {
   // It writes only this seed's file, and only once it knows what's there.
   claim before Folder.save(_, name, contents, _, _) {
     name == file_name(seed)
-      and last look_up_or_set_aside(_, seed) returned found
-      and any Save.encode(kept) returned text {
-        contents == text.bytes and kept.seed == seed and replaces(kept.progress, found, progress)
+      and take_turn.calls.size == 1
+      and any take_turn(locked, _) returned turn {
+        locked == seed
+          and any Save.encode(kept) returned text {
+            contents == text.bytes
+              and kept.seed == seed
+              and replaces(kept.progress, turn.found, progress)
+          }
       }
   }
 
-  folder = Folder.open_or_create(place())
-  _lock = folder.lock(longest_wait)
-  merged = match look_up_or_set_aside(folder, seed) {
+  turn = take_turn(seed, makes_folder: true)
+  merged = match turn.found {
     :saved(earlier) => save.merged(earlier.progress, progress)
     :nothing | :damaged => progress
   }
 
-  kept = Save { seed, serial: save.next_serial(saves_in(folder)), progress: merged }
-  folder.save(file_name(seed), kept.encode())
+  kept = Save { seed, serial: save.next_serial(saves_in(turn.folder)), progress: merged }
+  turn.folder.save(file_name(seed), kept.encode())
 }
 
 // What's written has this window's folding, and just the pins that it or the save had.
@@ -145,19 +150,25 @@ spec fn replaces(written: Progress, found: Found, own: Progress) -> Bool {
 pub fn remove(seed: u32) {
   claim before Folder.remove(_, name, _) { name == file_name(seed) }
 
-  try_to_remove(seed) catch e {
-    folder = existing_folder() else return
-    if folder.stat(file_name(seed)) is not none { fail e }
+  var is_removed = false
+  {
+    if existing_folder() is none { return }
+    turn = take_turn(seed)
+    if turn.found is not :saved(_) { return }
+
+    // A durable removal fails alike whether the file stayed or only its flush failed, and a disk
+    // that's failing may not let us look. So the two are done one at a time.
+    turn.folder.remove(file_name(seed), durable: false)
+    is_removed = true
+
+    // Folder.sync would do, but once it has failed, the runtime prints a warning on the terminal.
+    io.sync_parent("{place()}/{file_name(seed)}")
+  } catch e {
+    if not is_removed and has_file(seed) { fail e }
   }
 }
 
-fn try_to_remove(seed: u32) {
-  if existing_folder() is none { return }
-  folder = Folder.open_to_edit(place())
-  _lock = folder.lock(longest_wait)
-  if look_up_or_set_aside(folder, seed) is not :saved(_) { return }
-  folder.remove(file_name(seed), durable: false)
-
-  // It has gone even if this fails, and a disk that fails here may not let us look again.
-  io.sync_parent("{place()}/{file_name(seed)}") catch _ {}
+fn has_file(seed: u32) -> Bool {
+  folder = existing_folder() else return false
+  folder.stat(file_name(seed)) is not none
 }
