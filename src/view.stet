@@ -66,15 +66,14 @@ pub fn show(edit app: App) {
   title_line(app)
   if app.listing is none { game_screen(edit app) } else { basket_screen(edit app) }
   if ui.is_pressed(:char('?'), help: "help") { app.dialog = :help }
-  if ui.is_pressed(:char('q'), help: "quit") { ask_to_quit(edit app) }
+  if ui.is_pressed(:char('q'), help: "quit") { save_and_quit(edit app) }
   ui.label(app.listing?.notice else app.notice, style: Style { color: :yellow })
   ui.key_help()
 
   match app.dialog {
     some(:help) => help_dialog(edit app)
     some(:confirm_quit) => if agrees_to_leave(edit app, "quit", "keep playing") {
-      app.save_changes()  // The folder may work by now.
-      ui.quit()
+      save_and_quit(edit app, may_lose_pins: true)
     }
     some(:confirm_resume(seed)) => {
       if agrees_to_leave(edit app, "resume seed {seed}", "go back") { app.resume(seed) }
@@ -143,9 +142,11 @@ fn basket_screen(edit app: App) {
   if ui.is_pressed(:escape, help: "back") or ui.is_pressed(:char('b')) { app.listing = none }
 }
 
-fn ask_to_quit(edit app: App) {
+// Asks first if a pin would be lost, unless the player has agreed to that. It tries to save even
+// then, since the folder may work by now.
+fn save_and_quit(edit app: App, may_lose_pins: Bool = false) {
   app.save_changes()
-  if app.has_unsaved_pin() { app.dialog = :confirm_quit } else { ui.quit() }
+  if may_lose_pins or not app.has_unsaved_pin() { ui.quit() } else { app.dialog = :confirm_quit }
 }
 
 fn help_dialog(edit app: App) {
@@ -155,7 +156,7 @@ fn help_dialog(edit app: App) {
       app.dialog = none
     }
 
-    if ui.is_pressed(:char('q'), help: "quit") { ask_to_quit(edit app) }
+    if ui.is_pressed(:char('q'), help: "quit") { save_and_quit(edit app) }
     ui.key_help()
   })
 }
