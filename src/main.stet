@@ -10,7 +10,7 @@ import terminal
 import extra/term_ui as ui
 import ./app { App }
 import ./basket
-import ./patient_screen { Backlog, PatientScreen, Unsent }
+import ./patient_screen
 import ./view
 
 // Fold a strand of wool back into a painted sweater.
@@ -41,35 +41,42 @@ fn choose_seed(options: Options) -> u32 {
   basket.unused_seed(drawn) catch _ { drawn }
 }
 
+// How a game ended. A closed terminal is a signal, unless the end of its input is noticed first,
+// which counts as Ctrl-C.
+type Departure = quit | ctrl_c | signal
+
+fn run_view(edit app: App) -> Departure {
+  ending = patient_screen.run(edit app, (edit draft, edit provider) => {
+    // A key that has been read is carried out in full, even if a signal comes while it saves.
+    with ui.View = edit provider { as_cleanup(() => view.show(edit draft)) }
+  })
+
+  // Ctrl-C and a signal both interrupt the view, but only a signal cancels this task.
+  if ending is :quit { :quit } else if tasks.is_canceled() { :signal } else { :ctrl_c }
+}
+
 data Outcome {
-  ending: ui.Ending,
+  departure: Departure,
   unsaved_seed: u32?,  // a sweater that the player left by a key, and that couldn't be saved
 }
 
 fn play(seed: u32, palette: ColorSupport) -> Outcome {
   var app = App { ..App.open(seed), palette }
-  ending = with ScreenIo = PatientScreen {} {
-    ui.run(edit app, (edit draft, edit provider) => with ui.View = edit provider {
-      // A key that has been read is carried out in full, even if a signal comes while it saves.
-      as_cleanup(() => view.show(edit draft))
-    })
-  }
+  departure = run_view(edit app)
 
-  // Ctrl-C and a signal both interrupt the view, but only a signal cancels this task.
-  is_by_key = ending is :quit or not tasks.is_canceled()
+  // The view saves before it quits. Otherwise it's done here, as a cleanup, because a signal
+  // cancels this task, and that would stop an ordinary save even if it had begun.
+  if departure is not :quit { as_cleanup(() => app.save_changes()) }
 
-  // An ordinary save would be stopped by that, or by a signal that comes while it waits.
-  if ending is :interrupted { as_cleanup(() => app.save_changes()) }
-
-  // This blocks if the terminal has hung, so it has to come after the save.
-  ScreenIo.write(Unsent.take_all())
-  Outcome { ending, unsaved_seed: if is_by_key and app.needs_saving() { app.seed } else { none } }
+  should_warn = departure is not :signal and app.needs_saving()
+  Outcome { departure, unsaved_seed: if should_warn { app.seed } else { none } }
 }
 
-// Takes over the terminal, plays until the view ends, and then puts the terminal back.
+// Takes over the terminal, plays, and then puts the terminal back. That last part blocks if the
+// terminal has hung, which is why `play` has saved by then.
 fn run_on_screen(seed: u32, palette: ColorSupport) -> Outcome {
   (outcome, received) = terminal.full_screen(time_to_stop, screen => {
-    with ScreenIo = screen.io(), Unsent = Backlog {} { play(seed, palette) }
+    with ScreenIo = screen.io() { play(seed, palette) }
   })
 
   // If a signal stopped the program, it exits by that signal once main has returned.
@@ -89,8 +96,8 @@ fn main() -> u8 {
   }
 
   if outcome.unsaved_seed is some(seed) { Log.line("sweater: seed {seed} couldn't be saved") }
-  match outcome.ending {
+  match outcome.departure {
     :quit => 0
-    :interrupted => 130  // as a shell reports Ctrl-C
+    :ctrl_c | :signal => 130  // as a shell reports Ctrl-C, though a signal takes this code's place
   }
 }

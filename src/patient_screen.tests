@@ -1,7 +1,7 @@
 import system { FakeStdout }
 import tasks
 
-with Stdout, Console = FakeStdout.new(), Unsent = Backlog {}
+with Stdout, Console = FakeStdout.new(), Backlog = BacklogText {}
 
 test "what's held back is sent once and in order, even if a frame is canceled" {
   run_as_written()
