@@ -1,16 +1,22 @@
 # The Unraveled Sweater
 
-Someone painted a flock of sheep on a hand-knit sweater, and someone else unraveled it into one strand of about 6,000 colored units. Fold the strand back and forth into rows until a piece comes into focus, and pin it. There are seven to find: two yokes, two bodies, two sleeves and a collar.
+This is a puzzle game for the terminal. Someone painted a flock of sheep on a hand-knit sweater, and someone else unraveled it into one strand of about 6,000 colored units. You fold the strand back and forth into rows until a piece comes into focus, and then you pin it. There are seven to find: two yokes, two bodies, two sleeves and a collar.
+
+## Your first pin
+You need Stet, and a color terminal of at least 80 by 24. Build the game, and begin sweater number 1:
 
     stet build
-    tmp/main            # resume your latest unfinished sweater, or else begin a random one
-    tmp/main --seed 7   # resume that sweater, or begin it
-    tmp/main --new      # begin a random sweater that isn't in your basket
+    tmp/main --seed 1
 
-It needs a terminal of 80 by 24 with color. It looks best in 256 colors, and has bolder dyes for 16. A larger window gives larger stitches.
+1. Press Enter to close the help.
+2. Press + seven times, which makes the rows 31 stitches wide.
+3. Press ↑ five times and → nine times, which moves the start to 164. The picture is sharp, and the hint reads 63%.
+4. Press Enter. The game says "That's the front yoke!", and shows it on the sweater.
 
-## Playing
-Rows go from the bottom up, as on a knitting chart. Bring a piece into focus with its bottom edge on the first row, and press Enter.
+Press Tab to go back to the strand, or q to save and quit. With no options, `tmp/main` resumes your latest unfinished sweater, or else begins a random one. `--seed N` resumes or begins sweater N, and `--new` begins a random one that you haven't saved.
+
+## How to play
+Rows go from the bottom up, as on a knitting chart. Bring a piece into focus with its bottom edge on the first row, and press Enter. A wrong pin costs nothing.
 
 | Keys | What they do |
 |-|-|
@@ -20,92 +26,43 @@ Rows go from the bottom up, as on a knitting chart. Bring a piece into focus wit
 | r R | Rib more rows or fewer. Ribbing is red, and takes twice the yarn |
 | t T | Set the taper: how many rows pass before each edge gains a stitch |
 | 0 | Clear the ribbing and the taper |
-| u | Take back your last step |
+| u | Take back your last change to the folding, but leave your pins in |
 | Enter | Pin |
 | Tab, Space | See the sweater, and turn it over |
-| b | Open the basket |
-| ?, q | Help, quit |
+| b | Open the basket of saved sweaters |
+| ?, q | Show the help, or quit |
 
-At the right width you see a double image, and at the right start it joins. The hint meter is the share of stitches in the lowest 14 rows that match the stitch under them, and the lamp beside each row shows the same for that row alone. Lamps brighten from gray to gold (or to white in 16 colors), and turn bright green at 100%. Green says only that two rows agree, and not that they're in a piece. A sheep doesn't match the grass under it, so a sharp piece usually reads 55% to 75%. A yoke often reads a little higher one row off, so find its bottom edge by eye, where the speckles end, or press Enter to ask. The collar is only four rows tall, so go by its lamps, and slide until all three are green.
+At the right width you see a double image, and at the right start it joins. The hint is the share of stitches in the lowest 14 rows that match the stitch under them, and a sharp piece usually reads 55% to 75%. The lamp beside each row shows the same for that row alone, and turns bright green at 100%. A yoke often reads higher one row off, so look for where the speckles end. The collar is only four rows tall, so slide until its three lamps are green.
 
-If a piece that you haven't pinned is sharp, but begins one to four rows from the first, Enter is refused with "Nearly!", which says where it begins. That costs nothing, and names no piece.
+If a piece is sharp but begins one to four rows away, Enter says "Nearly!", and tells you how far. For "lower", press ↓ for each row, but first r if the row under the line is ribbing. A sleeve may also need a narrower width. For "higher", press ↑ for each row, and then R if that row was ribbed.
 
-| It says | What's wrong | What to do, for each row |
-|-|-|-|
-| Nearly! It begins 2 rows lower. | The piece's lowest rows are cut off. At least four have to be left, so the collar never gets this | ↓ |
-| Nearly! It begins 2 rows lower, with ribbing. | The same, and some or all of those rows are ribbed | ↓, but first r if the row under the line is ribbing |
-| Nearly! It begins 2 rows higher. | The whole piece sits on other yarn | ↑, and then R if that row was ribbed |
+## Saving
+The game saves your pins and your folding when you pin, open the basket or leave, whether by q, Ctrl-C, SIGTERM or closing the terminal. Saves are files such as `seed-1.json`, in `$XDG_STATE_HOME/unraveled-sweater`, or else in `~/.local/state/unraveled-sweater`.
 
-A sleeve widens above its cuff, so it may need a narrower width as you go down.
+The basket lists your sweaters, the latest first. Select one with ↑ and ↓, and press Enter to resume it, or x and then y to unravel it, which removes all its pins. Esc or b goes back.
 
-A step is any key press that changed the start, the width, the ribbing or the taper. On the strand, u takes them back one at a time, all the way to when you opened the sweater, and there's no redo. A pin is a step too, since it moves the start: u brings back the folding that you pinned, and the piece stays pinned. Steps aren't saved, and are forgotten when you quit, resume any sweater from the basket or unravel this one.
+If a save fails, you can play on, and the title line says "not saved" until one succeeds. [NOTES.md](NOTES.md) has the rules for such rare cases, including damaged saves and several windows.
 
-## The basket
-Your pins, your setting and the way the folding faces are saved for each seed. That happens when you pin, when you open the basket, and on q, Ctrl-C, SIGTERM or a closed terminal, even if one comes while another is saving, or the terminal has hung. A sweater that you've only looked at isn't saved. If two windows have the same seed, the pins of both are kept, with the folding that was saved later.
-
-b lists your sweaters, the latest saved first, with the selected one's front beside them.
-
-| Keys | What they do |
-|-|-|
-| ↑ ↓ | Select a sweater |
-| Enter | Resume it |
-| x, then y | Unravel it again, which removes it and all its pins. If you're playing it, it starts afresh |
-| Esc or b, q | Go back, quit |
-
-A sweater counts as unraveled once its save has gone from the folder, even on a failing disk. The basket says that it couldn't be only if the save may still be there, and then nothing is unpinned.
-
-Saves are kept in `$XDG_STATE_HOME/unraveled-sweater`, or else in `~/.local/state/unraveled-sweater`, with names such as `seed-7.json`.
-
-If a save fails, you play on, and the title line says "not saved" until one succeeds. If a pin couldn't be saved, q and resuming another sweater ask first. If you end by q, y or Ctrl-C, and the sweater that you're playing needed saving but couldn't be saved, the game says so on standard error once the terminal is back to normal: `sweater: seed 7 couldn't be saved`. It still exits with 0, or with 130 after Ctrl-C.
-
-A damaged save is left out of the basket. Its seed begins afresh, and its contents stay in the folder, as `seed-7.damaged-1`. If the save of a sweater that you resumed or saved is damaged while you play, it's set aside and written again when you leave or open the basket, even if you've changed nothing. If that fails, none of your pins counts as saved. An unchanged sweater isn't written if its save is whole, or has been removed.
+## Terminals
+The game looks best in 256 colors, and a larger window gives larger stitches. It refuses to start, and exits with 1, if there's no terminal, if TERM is `dumb`, empty or unset, or if NO_COLOR has a value. Any other terminal is sent at least 16 colors, even `vt100` or `xterm-mono`.
 
 ## What's proved
-These rules are about what the game does once it's asked to move, pin, save and so on. Which key asks for what, and what's drawn, are only tested. A move is a scroll, a jump to an end, or a change to one of the dials. Working out its new setting can't panic. Elsewhere, as in u and in drawing, indexes and arithmetic are checked at run time, and the rules hold unless such a check fails.
+`stet prove` checks these rules for every input. They cover what the game does once it's asked to move, pin or save, and not which key asks for what, or what's drawn. Working out a move can't panic. Elsewhere, the rules hold unless a run-time check of an index or of arithmetic fails.
 
-**Folding**
-- The rows that the game gives the screen and the meter are the strand, folded at your setting. Pulled straight, they're exactly the stretch that was folded. The rows under the start are the yarn just before it.
-- Every seed gives all seven pieces, each with the shape and height that its pattern says, and none pinned.
-- Every piece has a setting, within the dials' ranges, that restores it stitch for stitch. From any position, moves and pins can finish the sweater.
-- Of the stitches that sit on another, the meter gives the share that match it, rounded down. Which rows it's given is only tested.
-
-**Pinning**
-- A pin succeeds exactly when the folding gives the picture of a piece that isn't pinned yet, whatever the setting, and whichever side the screen shows it from. It pins that piece and no other, or the taller if there are two.
-- When the folding shows no piece, pinned or not, you get "Nearly!" exactly when an unpinned piece, or its mirror image, is one to four rows off as above. Its direction, count and ribbing are right. If several fit, it takes the fewest rows, then "lower", then the taller piece. Putting that into words is only tested.
-- A refused pin leaves your folding and your pins as they were, with "Nearly!" or without.
-- No key, on any screen, changes the strand or unpins a piece in your window, except by resuming another sweater or unraveling this one.
-
-**Taking back**
-- A move or a pin is a step exactly when it changes the setting.
-- After any number of steps in a row, taking back as many gives the setting and the facing that you had, with the earlier steps still there.
-- Taking one back clears the message and changes no pin. With none left, it only says so.
-- Resuming a sweater from the basket, or unraveling this one, leaves no steps. Unraveling another keeps them.
-
-**Saving**
-
-That a sweater comes back as you left it is only partly proved. Reading a save, telling a good one from a damaged one, giving each seed a file name of its own, and keeping other windows out during a save are only tested. These parts are proved:
-- Before a pin is announced, it has been saved, or the game has been marked "not saved".
-- Asked to save, the game looks at any save that it resumed or wrote. It tries exactly when the sweater has changed, or that save has been found damaged and not written since. It's marked "not saved" if that fails, and the mark is cleared if it succeeds.
-- The game is asked to save before q or y ends it.
-- A save is written to its seed's file. Its text holds this window's folding, and exactly the pins that this window has or that were read from the earlier save.
-- Once a save has been read, the sweater that's rebuilt from it has its pins and no others, its setting and its facing.
-- A sweater is unraveled only after the question about its seed reports a yes, and only that seed's file is removed. Which key means yes is only tested.
-
-In the first two, "saved" and "changed" go by the window's own record of what it last opened or saved. A file that has been removed or replaced since then doesn't change that. That the record is right when a sweater is opened, including whether it had a save, is only tested.
-
-**The picture**
-- When the sweater is laid out, every stitch on it comes from a pinned piece, and lies where the pattern says. Only unpinned pieces are marked as missing, and no piece has a hole. That the pieces stay inside the picture is checked on every call, and that they fit together is only tested.
-- In 256 colors and in 16, no dye has the color of another, of the background or of a missing piece. That the right set reaches the terminal is only tested, and how the 16 look is up to its theme.
+- **Folding.** The rows that the screen and the hint meter are given are the strand, folded at your setting, with every unit in its order. Of the stitches that sit on another, the meter gives the share that match it, rounded down. That it's given the lowest 14 rows is only tested.
+- **Winning.** Every seed gives all seven pieces, and each has a setting that restores it stitch for stitch. From any position, moves and pins can finish the sweater.
+- **Pinning.** A pin succeeds exactly when the folding gives the picture of an unpinned piece, whatever the setting. It pins only that piece, or the taller if there are two. A refused pin changes neither your folding nor your pins.
+- **"Nearly!"** If the folding shows no piece, a near miss is found exactly when an unpinned piece, or its mirror image, is one to four rows off, with at least four of its rows left if any are cut off. Its direction, count and ribbing are right.
+- **Keeping pins.** No key changes the strand or unpins a piece in your window, except by resuming another sweater or unraveling this one. A sweater is unraveled only after its question reports a yes, and only its file is removed.
+- **Taking back.** A move or a pin is a step exactly when it changes the setting. After any number of steps in a row, taking back as many gives the folding that you had, and changes no pin.
+- **When it saves.** A pin has been saved, or marked "not saved", before it's announced, and q tries to save before it quits. Asked to save, the game tries exactly when the sweater has changed or its save has been found damaged. Both go by the window's own record of its save.
+- **What it saves.** A save holds this window's folding, and exactly the pins that this window has or that were read from the earlier save. Its text decodes to what was saved, and the sweater that's rebuilt from it has that folding and those pins.
+- **The picture.** Every stitch on the sweater comes from a pinned piece, and lies where the pattern says. In 256 colors and in 16, no dye has the color of another, of the background or of a missing piece.
 
 ## What's only tested
-- What each key does, the dialogs and the messages, and starting and stopping on a terminal.
-- That u works only on the strand, and that visiting the sweater, the basket, the help or a question keeps your steps. That a key doesn't copy the steps, which would slow it down, is tested with a million of them.
-- That the basket and each way of leaving save the sweater, which sweater opens at the start, the basket's order and picture, and what happens to a save that's damaged or can't be read.
-- That the pins and the folding outlast any mix of ways to leave, at drawn moments of a save that's kept waiting. That a signal saves on a hung terminal is tested with a fake one and with the built program.
-- That quitting by a key says "couldn't be saved" just when the next run would show something else, after drawn histories of moves, pins, damage and a full disk.
-- That the basket says "couldn't be unraveled" just when the save is still there, with each of an unraveling's disk calls failing in turn.
-- That a pin outlasts a kill, a power cut or a failing disk, with two windows pinning at once on a simulated machine. Another test compares two windows that pin, save, resume and unravel in any order, while saves are damaged, with a plain model.
-- What's drawn. Tests read the colors back from the screen. They compare the folding, its lamps and the 14-row meter with a separate model that knows only the strand and the setting, at five window sizes. They also check the map, the straight strand, and the sweater from half size to triple size. In 16 colors, they check only that the dyes stay apart, and the lamps of a collar and a cuff.
-- On a sample of seeds, that each piece has its own shape, that its own setting pins it and not another piece, that no other stretch of the strand shows it or its mirror image, and that together they rebuild the painting with every sheep whole.
-- On a sample of seeds and of foldings around each piece, that a near miss is found just where the piece really begins that far off on the strand. The proof goes only by the picture.
-- On a sample of seeds, that a piece's rows, taken all together, agree better at its own setting than at a wrong one whose start, width, ribbing or taper is off by one. That's not true of the 14 rows on the meter, or of scrolling by a row.
+`stet test --scripts` checks the rest by examples, generated inputs and simulated faults.
+
+- Tests cover what each key does, the dialogs, the wording of messages, and starting and stopping on a terminal. They read the screen's colors back, and compare the folding, its lamps and the hint with a separate model.
+- That a sweater comes back as you left it is only partly proved. Finding and reading its file, telling a good save from a damaged one, the window's record of it on opening, and keeping other windows out are tested. So is saving on Ctrl-C or a signal, even on a hung terminal, and being told if a save or an unraveling failed.
+- A simulation kills the game, cuts the power and fails the disk while two windows pin at once. Another test compares two windows with a plain model, and one checks that a key copies none of a million steps.
+- On a sample of seeds, each piece shows only on its own stretch of the strand, a near miss is found just where a piece really begins, and the pieces fit together into the painting with every sheep whole. That they stay inside the picture is checked on every call.
